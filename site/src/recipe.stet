@@ -1,0 +1,50 @@
+// A recipe is a list of steps, and a turn is one pass through them.
+import ./digits { Number, number_count }
+import ./steps { Step }
+
+pub type Recipe = List<Step>
+
+// Sorting both ways and subtracting, which takes nearly every number to 6174.
+pub const kaprekar: Recipe = [:sort_down, :take_reverse]
+
+pub fn turn(recipe: [Step], start: Number) -> Number {
+  claim result == turned(recipe, start)
+
+  var number = start
+  for done, step in recipe {
+    invariant number == turned(recipe[..done], start)
+
+    number = step.apply(number, start)
+  }
+
+  number
+}
+
+pub spec fn turned(recipe: [Step], start: Number) -> Number {
+  last = recipe.last() else return start
+  last.apply(turned(recipe[..recipe.size - 1], start), start)
+}
+
+// Whether one turn of each gives the same answer for all ten thousand numbers, however differently
+// the two are written.
+pub fn are_same(one: [Step], other: [Step]) -> Bool {
+  claim result == every number in 0..10_000 { turned(one, number) == turned(other, number) }
+
+  for number in 0..number_count {
+    if turn(one, number) != turn(other, number) { return false }
+  }
+
+  true
+}
+
+// Whether the recipe sends everything to one place immediately.
+pub fn collapses(recipe: [Step]) -> Bool {
+  claim result == every number in 0..10_000 { turned(recipe, number) == turned(recipe, 0) }
+
+  place = turn(recipe, 0)
+  for number in 0..number_count {
+    if turn(recipe, number) != place { return false }
+  }
+
+  true
+}
