@@ -40,6 +40,7 @@ pub fn journey(recipe: [Step], start: Number) -> Journey {
     invariant every i in 0..trail.size { trail[i] == after(recipe, start, i) }
     invariant every i in 0..trail.size { places.get(trail[i]) == i }
     invariant every seen, place in places { place < trail.size and trail[place] == seen }
+
     if places.get(number) is some(turns) { return Journey { trail, turns } }
     places[number] = trail.size
     trail.push(number)
@@ -47,13 +48,18 @@ pub fn journey(recipe: [Step], start: Number) -> Journey {
   }
 }
 
-pub fn fate_of(recipe: [Step], start: Number) -> Fate {
-  claim is_loop(recipe, result.cycle) and has_no_repeats(result.cycle)
-  claim every number in result.cycle { result.cycle[0] <= number }
+// The loop is a real one, and the count is exact: the number is in the loop after that many turns,
+// and no sooner.
+pub spec fn settles(recipe: [Step], start: Number, cycle: [Number], turns: Int) -> Bool {
+  is_loop(recipe, cycle)
+    and cycle.has(after(recipe, start, turns))
+    and every sooner in 0..turns { not cycle.has(after(recipe, start, sooner)) }
+}
 
-  // The count is exact: the number is in the loop after that many turns, and no sooner.
-  claim result.cycle.has(after(recipe, start, result.turns))
-  claim every sooner in 0..result.turns { not result.cycle.has(after(recipe, start, sooner)) }
+pub fn fate_of(recipe: [Step], start: Number) -> Fate {
+  claim settles(recipe, start, result.cycle, result.turns)
+  claim has_no_repeats(result.cycle)
+  claim every number in result.cycle { result.cycle[0] <= number }
 
   Journey { trail, turns } = journey(recipe, start)
   Fate { cycle: from_smallest(trail[turns..]), turns }
@@ -63,6 +69,7 @@ fn from_smallest(cycle: [Number]) -> List<Number> {
   var first = 0
   for at, number in cycle {
     invariant 0 <= first <= at and every i in 0..at { cycle[first] <= cycle[i] }
+
     if number < cycle[first] { first = at }
   }
 

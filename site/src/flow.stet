@@ -1,0 +1,50 @@
+// How all ten thousand numbers flow under one recipe.
+import ./digits { Number, number_count }
+import ./fate { fate_of, settles }
+import ./recipe { turn, turned }
+import ./steps { Step }
+
+// One number's part in the flow. `home` is the position of its loop in `Flow.cycles`.
+pub data Course { next: Number, home: Size, turns: Size }
+
+// `courses` is indexed by number.
+pub data Flow { cycles: List<List<Number>>, courses: List<Course> }
+
+pub fn survey(recipe: [Step]) -> Flow {
+  claim result.courses.size == 10_000
+  claim every number in 0..10_000 {
+    is_true_course(recipe, result.cycles, number, result.courses[number])
+  }
+
+  var cycles = List<List<Number>>(), courses = List<Course>()
+  for number in 0..number_count {
+    fate = fate_of(recipe, number)
+    home = cycles.find(fate.cycle) else cycles.size
+    if home == cycles.size { cycles.push(fate.cycle) }
+    courses.push(Course { next: turn(recipe, number), home, turns: fate.turns })
+  }
+
+  Flow { cycles, courses }
+}
+
+spec fn is_true_course(
+  recipe: [Step],
+  cycles: [List<Number>],
+  number: Number,
+  course: Course,
+) -> Bool {
+  course.next == turned(recipe, number)
+    and course.home < cycles.size
+    and settles(recipe, number, cycles[course.home], course.turns)
+}
+
+// How many numbers end up in this loop, counting its own.
+pub fn Flow.basin_size(self, home: Size) -> Int { @courses.count(course => course.home == home) }
+
+// The most turns that any number takes to settle.
+pub fn Flow.longest(self) -> Int { @courses.map(course => course.turns).max() else 0 }
+
+// How many numbers are in their loops after this many turns.
+pub fn Flow.settled_within(self, turns: Int) -> Int {
+  @courses.count(course => course.turns <= turns)
+}
