@@ -1,0 +1,93 @@
+// Inventing machines. A level and a serial number always give the same one, so a link can share it.
+import random
+import ./fate { fate_of }
+import ./flow { Flow, survey }
+import ./pairs { good_pairs }
+import ./recipe { Recipe, are_same, collapses, kaprekar, turned }
+import ./steps { Step }
+
+// `par` is the most coins that still earn three stars.
+pub table Level | title: Str | step_count: Size | tray_size: Size | par: Int {
+  warm_up       | "Warm-up"  | 2                | 4               | 10
+  gentle        | "Gentle"   | 2                | 6               | 15
+  tricky        | "Tricky"   | 3                | 8               | 25
+  fiendish      | "Fiendish" | 4                | 10              | 40
+}
+
+pub type Serial = Int where 1 <= it <= 9999
+
+// These keep a machine's loops few enough to tell apart, and its map possible to read.
+pub const most_loops = 8
+pub const longest_loop = 9
+const fewest_turns = 3
+const most_turns = 40
+
+// The tray holds the steps that the player builds guesses from, each of which can be used once.
+pub type Machine { pub readonly secret: Recipe, pub readonly tray: List<Step> }
+  // A recipe that sends everything to one place immediately is never hidden in a machine.
+  claim any number in 0..10_000 { turned(@secret, number) != turned(@secret, 0) }
+  // The secret can always be built from the tray.
+  claim every step in @secret {
+    @tray.has(step) and @secret.count(other => other == step) == 1
+  }
+
+// Returns none for a recipe that has to be discarded.
+pub fn Machine.of(secret: [Step], tray: [Step]) -> Machine? {
+  if collapses(secret) { return none }
+  if not secret.all(step => tray.has(step) and secret.count(other => other == step) == 1) {
+    return none
+  }
+
+  Machine { secret, tray }
+}
+
+pub fn invent(level: Level, serial: Serial) -> Machine {
+  var rng = random.stream(serial, Int(level))
+  secret = match level {
+    :warm_up => kaprekar
+    :gentle => good_pairs[(serial - 1) % good_pairs.size]
+    else => draw_secret(level.step_count, edit rng)
+  }
+
+  // The tray is put in a fixed order, so that it says nothing about the secret.
+  unused = Step.all.filter(step => not secret.has(step))
+  decoys = rng.sample(unused, level.tray_size - secret.size)
+  tray = Step.all.filter(step => secret.has(step) or decoys.has(step))
+  Machine.of(secret, tray) else panic("a good puzzle was discarded")
+}
+
+// About one recipe in ten makes a good puzzle, so this soon ends.
+fn draw_secret(step_count: Size, edit rng: random.Rng) -> Recipe {
+  loop {
+    secret = rng.sample(Step.all, step_count)
+    if is_good_puzzle(secret) { return secret }
+  }
+}
+
+fn is_good_puzzle(secret: [Step]) -> Bool {
+  not collapses(secret)
+    and passes_quick_look(secret)
+    and needs_every_step(secret)
+    and has_good_shape(survey(secret))
+}
+
+// A survey is slow, and a few numbers are enough to rule out most recipes.
+fn passes_quick_look(secret: [Step]) -> Bool {
+  [1, 592, 1234, 3907, 4848, 6015, 7321, 9876].all(number => {
+    fate = fate_of(secret, number)
+    fate.cycle.size <= longest_loop and fate.turns <= most_turns
+  })
+}
+
+// A step that changes nothing could never be deduced.
+fn needs_every_step(secret: [Step]) -> Bool {
+  secret.all(left_out => not are_same(secret, secret.filter(step => step != left_out)))
+}
+
+// Nearly everything ending at 0000 would leave too little to go on.
+fn has_good_shape(flow: Flow) -> Bool {
+  flow.cycles.size <= most_loops
+    and flow.cycles.all(cycle => cycle.size <= longest_loop)
+    and fewest_turns <= flow.longest() <= most_turns
+    and flow.courses.count(course => flow.cycles[course.home] != [0]) >= 1000
+}

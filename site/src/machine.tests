@@ -1,0 +1,50 @@
+test "the warm-up hides Kaprekar's recipe" { expect invent(:warm_up, 1).secret == kaprekar }
+
+test "a recipe that sends everything to one place immediately is discarded" {
+  expect Machine.of([:take_start], Step.all) is none
+  expect Machine.of([:flip, :add_start], Step.all) is none
+  expect Machine.of([:add_start, :flip], Step.all) is not none
+}
+
+test "a recipe that the tray can't build is discarded" {
+  expect Machine.of([:rotate, :halve], [:rotate, :double]) is none
+  expect Machine.of([:rotate, :rotate], [:rotate, :double]) is none
+}
+
+test "poor puzzles are passed over" {
+  expect is_good_puzzle([:take_reverse, :sort_up])
+  expect not is_good_puzzle([:reverse, :sort_up, :take_reverse])  // The sort undoes the reverse.
+  expect not is_good_puzzle([:rotate, :nudge])  // Every number is in a loop already.
+  expect not is_good_puzzle([:flip, :add_start])  // Everything goes straight to 9999.
+  expect not is_good_puzzle([:halve])  // Everything ends at 0000.
+}
+
+test "a machine is the size that its level promises, with loops that fit the page" {
+  level = Level.all[each(0..Level.all.size)]
+  machine = invent(level, each(1, 2, 3, 9999))
+  expect machine.secret.size == level.step_count and machine.tray.size == level.tray_size
+
+  flow = survey(machine.secret)
+  expect flow.cycles.size <= 8 and flow.cycles.all(cycle => cycle.size <= 9)
+  expect 3 <= flow.longest() <= 40
+}
+
+test "the gentle machines are all the good two-step recipes but Kaprekar's, once each" {
+  set_time_limit(120s)
+  for first in Step.all {
+    for second in Step.all {
+      pair: Recipe = [first, second]
+      is_wanted = first != second and is_good_puzzle(pair) and not are_same(pair, kaprekar)
+      listed = good_pairs.count(other => are_same(other, pair))
+      expect listed == (if is_wanted { 1 } else { 0 })
+    }
+  }
+}
+
+// Links and saved games name a machine by its level and serial, so these must never change.
+test "a serial number keeps its machine" {
+  expect invent(:gentle, 1).secret == [:take_reverse, :rotate]
+  expect invent(:gentle, 26).secret == [:take_reverse, :rotate]
+  expect invent(:tricky, 1).secret == [:halve, :rotate, :add_reverse]
+  expect invent(:fiendish, 2).secret == [:multiply_halves, :double, :take_reverse, :add_reverse]
+}
