@@ -1,0 +1,38 @@
+import ./recipe { kaprekar }
+
+fn clue(recipe: [Step], number: Number, peeked: Number? = none) -> Clue {
+  Clue { number, fate: fate_of(recipe, number), peeked }
+}
+
+test "a first turn is known only from a peek or from the loop" {
+  expect clue(kaprekar, 3524).first_turn() is none
+  expect clue(kaprekar, 3524, peeked: 3087).first_turn() == 3087
+  expect clue(kaprekar, 8352).first_turn() == 6174
+  expect clue([:rotate], 4123).first_turn() == 1234
+
+  // This joins a loop of two in one turn, but nothing says at which of them.
+  entering = Clue { number: 5, fate: Fate { cycle: [12, 21], turns: 1 }, peeked: none }
+  expect entering.first_turn() is none
+}
+
+test "a recipe fits if it gives the same loop, the same count and the same peek" {
+  expect clue(kaprekar, 3524, peeked: 3087).fits([:sort_up, :reverse, :take_reverse])
+  expect not clue(kaprekar, 3524, peeked: 3088).fits(kaprekar)
+  expect not Clue { ..clue(kaprekar, 3524), number: 3087 }.fits(kaprekar)
+  expect not clue([:rotate], 1234).fits([:rotate, :swap_halves])  // The same loop, run backward.
+}
+
+test "each loop is listed once, in the order found" {
+  expect loops_found([]).is_empty()
+  clues = [clue(kaprekar, 3524), clue(kaprekar, 7777), clue(kaprekar, 1)]
+  expect loops_found(clues) == [[6174], [0]]
+}
+
+test "a known turn is always the true one" (recipe: List<Step>, fed: Number, other: Number) {
+  clues = [clue(recipe, fed)]
+  for number in [fed, other, clues[0].fate.cycle[0]] {
+    if known_turn(clues, number) is some(next) { expect next == turn(recipe, number) }
+  }
+
+  expect known_turn(clues, clues[0].fate.cycle[0]) is not none
+}
