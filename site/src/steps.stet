@@ -1,4 +1,5 @@
 // The steps that recipes are made of.
+import json { Json }
 import ./digits { Digits, Number, join, split, wrap }
 
 pub table Step    | title: Str         | meaning: Str {
@@ -19,6 +20,8 @@ pub table Step    | title: Str         | meaning: Str {
   halve           | "Halve"            | "Divide by 2, and drop any remainder."
   multiply_halves | "Multiply halves"  | "Multiply the first two digits by the last two."
 }
+
+pub Step is Json
 
 // `start` is the number that the turn began with, before any of its steps.
 pub fn Step.apply(self, number: Number, start: Number) -> Number {

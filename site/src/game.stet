@@ -1,0 +1,135 @@
+// One player's attempt at one machine: what they've asked, what it cost, and how it ended.
+import json { Json }
+import ./clue { Clue }
+import ./digits { Number }
+import ./fate { fate_of, settles }
+import ./machine { Machine }
+import ./recipe { Recipe, are_same, collapses, turn, turned }
+import ./steps { Step }
+
+pub const feed_cost = 1
+pub const miss_cost = 5
+pub const peek_cost = 10
+pub const most_peeks = 3
+
+// `misses` are the wrong guesses, and `answer` is the one that won.
+pub type Game {
+  pub readonly fed: List<Number> = [],
+  pub readonly peeked: List<Number> = [],
+  pub readonly misses: List<Recipe> = [],
+  pub readonly answer: Recipe? = none,
+  pub readonly has_given_up: Bool = false,
+}
+  claim @peeked.size <= 3
+  // allow(slow-guard): each of these numbers was fed by hand, so there are few.
+  claim every number in @fed { @fed.count(other => other == number) == 1 }
+
+pub Game is Json
+
+pub fn Game.new() -> Game { Game {} }
+
+pub fn Game.is_solved(self) -> Bool { @answer is not none }
+
+pub fn Game.peeks_left(self) -> Int { most_peeks - @peeked.size }
+
+pub fn Game.spent(self) -> Int {
+  @fed.size * feed_cost + @peeked.size * peek_cost + @misses.size * miss_cost
+}
+
+// Three stars within par, two within twice that, and one for getting there at all.
+pub fn Game.stars(self, par: Int) -> Int {
+  if @has_given_up { return 0 }
+  if @spent() <= par { 3 } else if @spent() <= 2 * par { 2 } else { 1 }
+}
+
+// Asking about a number again is free.
+pub fn Game.feed(edit self, number: Number) {
+  spec is_new = not old @fed.has(number) and not old @is_solved()
+  claim identical(self, Game { ..old self, fed: @fed })
+  claim if is_new { @fed == old @fed + [number] } else { @fed == old @fed }
+  claim @spent() == old @spent() + (if is_new { 1 } else { 0 })
+
+  if not @is_solved() and not @fed.has(number) { @fed.push(number) }
+}
+
+// A peek is at a number that's been fed, and is never wasted on a turn that's already known.
+pub fn Game.can_peek(self, clue: Clue) -> Bool {
+  not @is_solved()
+    and @peeks_left() > 0
+    and @fed.has(clue.number)
+    and not @peeked.has(clue.number)
+    and clue.first_turn() is none
+}
+
+pub fn Game.peek(edit self, clue: Clue) {
+  claim if old @can_peek(clue) {
+    @peeked == old @peeked + [clue.number] and @spent() == old @spent() + 10
+  } else {
+    identical(self, old self)
+  }
+
+  claim identical(self, Game { ..old self, peeked: @peeked })
+
+  if @can_peek(clue) { @peeked.push(clue.number) }
+}
+
+// Whether a recipe does the same as one that's already been found wrong.
+pub fn Game.has_ruled_out(self, recipe: [Step]) -> Bool {
+  @misses.any(miss => are_same(miss, recipe))
+}
+
+// A wrong guess is paid for once. One that collapses is discarded, and costs nothing.
+pub fn Game.guess(edit self, machine: Machine, recipe: [Step]) {
+  spec is_right = every number in 0..10_000 {
+    turned(recipe, number) == turned(machine.secret, number)
+  }
+
+  claim @is_solved() == (old @is_solved() or is_right)
+  claim identical(self, Game { ..old self, misses: @misses, answer: @answer })
+  claim if old @is_solved() { identical(self, old self) }
+  spec is_free = is_right or old @is_solved() or collapses(recipe) or old @has_ruled_out(recipe)
+  claim @spent() == old @spent() + (if is_free { 0 } else { 5 })
+
+  if @is_solved() or collapses(recipe) { return }
+  if are_same(recipe, machine.secret) {
+    @answer = recipe
+  } else if not @has_ruled_out(recipe) {
+    @misses.push(recipe)
+  }
+}
+
+pub fn Game.give_up(edit self) {
+  if not @is_solved() { @has_given_up = true }
+}
+
+// The views learn about the secret only through this, `revealed` and the report on a miss.
+pub fn Game.clues(self, machine: Machine) -> List<Clue> {
+  claim result.size == @fed.size
+  claim every i, clue in result {
+    clue.number == @fed[i]
+      and settles(machine.secret, clue.number, clue.fate.cycle, clue.fate.turns)
+  }
+
+  // A single turn shows if it's been paid for, and never otherwise.
+  claim every clue in result {
+    if @peeked.has(clue.number) {
+      clue.peeked == turned(machine.secret, clue.number)
+    } else {
+      clue.peeked is none
+    }
+  }
+
+  var clues = List<Clue>()
+  for number in @fed {
+    peeked = if @peeked.has(number) { some(turn(machine.secret, number)) } else { none }
+    clues.push(Clue { number, fate: fate_of(machine.secret, number), peeked })
+  }
+
+  clues
+}
+
+pub fn Game.revealed(self, machine: Machine) -> Recipe? {
+  claim (result is none) == (@answer is none and not @has_given_up)
+
+  if @is_solved() or @has_given_up { machine.secret } else { none }
+}

@@ -1,0 +1,77 @@
+import ./machine { invent }
+import ./recipe { kaprekar }
+
+fn warm_up() -> Machine { invent(:warm_up, 1) }
+
+fn fed_with(numbers: [Number]) -> Game {
+  var game = Game()
+  for number in numbers { game.feed(number) }
+  game
+}
+
+test "a number costs one coin, once" {
+  game = fed_with([3524, 7777, 3524])
+  expect game.spent() == 2
+  expect game.clues(warm_up()).map(clue => (clue.number, clue.fate.turns)) == [(3524, 3), (7777, 1)]
+}
+
+test "there are three peeks, at ten coins each" {
+  var game = fed_with([3524, 1, 2, 3])
+  clues = game.clues(warm_up())
+  for clue in clues {
+    game.peek(clue)
+    game.peek(clue)
+  }
+
+  expect game.clues(warm_up()).map(clue => clue.peeked) == [3087, 999, 1998, none]
+  expect game.spent() == 34 and game.peeks_left() == 0
+}
+
+test "a peek isn't spent on a turn that the loop already shows" {
+  var game = fed_with([6174, 8352])
+  clues = game.clues(warm_up())
+  for clue in clues { game.peek(clue) }
+  expect game.peeks_left() == 3
+}
+
+test "a recipe that's written differently but does the same wins" {
+  var game = Game()
+  expect game.revealed(warm_up()) is none
+  game.guess(warm_up(), [:sort_up, :reverse, :take_reverse])
+  expect game.is_solved() and game.spent() == 0 and game.revealed(warm_up()) == kaprekar
+}
+
+test "a wrong guess costs five coins, however often and however it's written" {
+  var game = Game()
+  game.guess(warm_up(), [:double])
+  game.guess(warm_up(), [:double])
+  game.guess(warm_up(), [:add_start])
+  expect not game.is_solved() and game.spent() == 5
+}
+
+test "a guess that collapses is discarded for free" {
+  var game = Game()
+  game.guess(warm_up(), [:take_start])
+  expect game == Game()
+}
+
+test "nothing changes a solved game" {
+  var game = fed_with([3524])
+  game.guess(warm_up(), kaprekar)
+  solved = copy game
+  game.feed(1)
+  game.peek(solved.clues(warm_up())[0])
+  game.guess(warm_up(), [:double])
+  game.give_up()
+  expect game == solved
+}
+
+test "stars follow par, and giving up forfeits them" {
+  var game = fed_with([1, 2, 3, 4, 5, 6])
+  expect [6, 5, 3, 2].map(par => game.stars(par)) == [3, 2, 2, 1]
+
+  game.give_up()
+  expect game.revealed(warm_up()) == kaprekar and not game.is_solved()
+  game.guess(warm_up(), kaprekar)
+  expect game.is_solved() and game.stars(6) == 0
+}

@@ -1,0 +1,7 @@
+// What a player does, for the page tests to share.
+import test_tabs { BrowserTab }
+
+pub fn feed(tab: BrowserTab, typed: Str) {
+  tab.type("A number to feed", typed)
+  tab.click("Feed it")
+}
