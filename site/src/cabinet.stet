@@ -70,7 +70,7 @@ view Slot(on.feed: Number) {
 }
 
 view Outcome(shown: Clue?) {
-  live index = session.loops.find_where(cycle => cycle == shown?.fate.cycle) else 0
+  live index = shown.map(clue => session.loop_index(clue)) else 0
 
   <div class="outcome">
     <div class="porthole">

@@ -40,3 +40,16 @@ text.name {
 @keyframes orbit {
   to { rotate: 360deg }
 }
+
+.letter {
+  display: inline-grid;
+  flex: none;
+  place-content: center;
+  width: 1.5rem;
+  height: 1.5rem;
+  border-radius: 50%;
+  background: var(--loop);
+  color: var(--night);
+  font-size: 0.85rem;
+  font-weight: 700;
+}

@@ -5,6 +5,10 @@ import ./geometry { Point }
 // Loops are lettered in the order that the player finds them.
 pub fn letter(index: Size) -> Text { "{Char(u8('A') + u8(index))}" }
 
+pub view Badge(index: Size) {
+  <span class="letter loop-{index}">{letter(index)}</span>
+}
+
 // A loop's numbers stand clockwise round a ring, from the smallest at the top.
 pub view Ring(cycle: [Number], index: Size) {
   live radius = if cycle.size <= 4 { 72.0 } else { 90.0 }

@@ -1,5 +1,5 @@
 // The machine that's on the page, and the player's game with it.
-import ./clue
+import ./clue { Clue, loops_found }
 import ./digits { Number }
 import ./game { Game }
 import ./machine { Level, Serial, invent }
@@ -12,7 +12,12 @@ pub var game = Game()
 live machine = invent(@level, @serial)
 
 pub live clues = @game.clues(@machine)
-pub live loops = clue.loops_found(@clues)
+pub live loops = loops_found(@clues)
 pub live revealed = @game.revealed(@machine)
 
 pub fn feed(number: Number) { @game.feed(number) }
+
+pub fn peek(clue: Clue) { @game.peek(clue) }
+
+// The position of a clue's loop among those that have been found.
+pub fn loop_index(clue: Clue) -> Size { @loops.find(clue.fate.cycle) else @loops.size }

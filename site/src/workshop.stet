@@ -1,6 +1,7 @@
 // The screen where a machine is still being worked out.
 import ./cabinet { Cabinet }
 import ./digits { Number }
+import ./notebook { Notebook }
 import ./session
 
 pub view Workshop() {
@@ -14,4 +15,5 @@ pub view Workshop() {
   }
 
   <Cabinet shown={@shown} on.feed={feed(value)}/>
+  <Notebook/>
 }

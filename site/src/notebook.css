@@ -1,0 +1,36 @@
+.blank {
+  max-width: 32rem;
+  margin: 2rem auto 2.5rem;
+  color: var(--muted-foreground);
+  text-align: center;
+}
+
+.found {
+  display: flex;
+  flex-wrap: wrap;
+  gap: 0.4rem;
+  margin: 0;
+  padding: 0;
+  list-style: none;
+}
+
+.found li {
+  display: flex;
+  flex-wrap: wrap;
+  gap: 0.2rem;
+  align-items: center;
+  margin: 0;
+  padding: 0.3rem 0.6rem 0.3rem 0.35rem;
+  border-radius: 1.1rem;
+  background: color-mix(in srgb, var(--loop) 11%, transparent);
+  color: var(--loop);
+}
+
+.member, .fed { color: var(--cream) }
+.member { padding-inline: 0.2rem }
+.peeked { color: var(--brass) }
+
+.entries { max-height: 32rem }
+
+/* The button's words line up with the numbers above and below it. */
+.first-turn button { margin-inline-start: -0.6rem }

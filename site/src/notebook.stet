@@ -1,0 +1,94 @@
+// Everything that the player has learned from the machine.
+import fields
+import icons { Icon }
+import extra/data_table
+import ./clue { Clue }
+import ./digits { Number, show }
+import ./game { peek_cost }
+import ./loops { Badge }
+import ./session
+
+// A line of the table, with a field for each column that it can be sorted by.
+data Entry { number: Number, turns: Int, home: Size }
+Entry is fields.Fields
+
+live entries = session.clues.reversed().map(clue => Entry {
+  number: clue.number,
+  turns: clue.fate.turns,
+  home: session.loop_index(clue),
+})
+
+pub view Notebook() {
+  live columns = [
+    data_table.column("number", "Fed"),
+    data_table.column("turns", "Turns"),
+    data_table.column("home", "Loop"),
+    data_table.column("first_turn", "First turn", has_data: false),
+  ]
+  live table = data_table.table(@entries, entry => show(entry.number), @columns, is_paged: false)
+
+  <section class="panel notebook">
+    <header>
+      <h2>"Notebook"</h2>
+      <p class="muted peeks">
+        "{session.game.peeks_left().with_noun("peek", "peeks")} left, at {peek_cost} coins each"
+      </p>
+    </header>
+    if session.clues.is_empty() {
+      <p class="blank">
+        "Nothing here yet. Feed the machine a number, and it will repeat its recipe until that "
+        "number settles into a loop. You see the loop and the count of turns, but not the way there."
+      </p>
+    } else {
+      <FoundLoops/>
+      <data_table.Table table={@table} label="Numbers fed" cards={false} class="entries">
+        view cell(entry, field) {
+          if session.clues.first_where(clue => clue.number == entry.number) is some(clue) {
+            <Cell clue={clue} field={field}/>
+          }
+        }
+      </data_table.Table>
+    }
+  </section>
+}
+
+view FoundLoops() {
+  <ul class="found" aria-label="Loops found">
+    for index, cycle in session.loops key index {
+      <li class="loop-{index}">
+        <Badge index={index}/>
+        for number in cycle {
+          <span class="digits member">{show(number)}</span>
+          <Icon name={if number == cycle.last() { icons.rotate_ccw } else { icons.arrow_right }}/>
+        }
+      </li>
+    }
+  </ul>
+}
+
+view Cell(clue: Clue, field: Str) {
+  match field {
+    "number" => <span class="digits fed">{show(clue.number)}</span>
+    "turns" => <span class="digits turns">"{clue.fate.turns}"</span>
+    "home" => <Badge index={session.loop_index(clue)}/>
+    else => <FirstTurn clue={clue}/>
+  }
+}
+
+view FirstTurn(clue: Clue) {
+  <span class="first-turn">
+    if clue.first_turn() is some(next) {
+      <span class="digits" class.peeked={clue.peeked is not none}>"→ {show(next)}"</span>
+    } else if session.game.can_peek(clue) {
+      <button
+        class="small ghost"
+        aria-label="Peek at {show(clue.number)}"
+        on.click={session.peek(clue)}
+      >
+        <Icon name={icons.eye}/>"Peek"
+      </button>
+    } else {
+      <span class="muted">"hidden"</span>
+    }
+  </span>
+}

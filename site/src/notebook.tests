@@ -1,0 +1,31 @@
+import test_tabs { css, open_tab }
+import ./player { feed }
+
+with test_tabs
+
+test "the notebook lists each number once, newest first" {
+  tab = open_tab("/")
+  expect tab.count(css(".blank")) == 1
+  for typed in ["3524", "7777", "1", "3524", "6174"] { feed(tab, typed) }
+  expect tab.count(css(".blank")) == 0
+  expect tab.texts(css(".fed")) == ["6174", "0001", "7777", "3524"]
+  expect tab.texts(css(".turns")) == ["0", "5", "1", "3"]
+  expect tab.texts(css("td .letter")) == ["A", "A", "B", "A"]
+  expect tab.texts(css(".first-turn")) == ["→ 6174", "Peek", "→ 0000", "Peek"]
+  expect tab.texts(css(".found .member")) == ["6174", "0000"]
+
+  tab.click("Turns")
+  expect tab.texts(css(".fed")) == ["6174", "7777", "3524", "0001"]
+}
+
+test "a peek shows one turn, and there are only three" {
+  tab = open_tab("/")
+  for typed in ["3524", "1", "2", "3"] { feed(tab, typed) }
+  expect tab.texts(css(".peeks")) == ["3 peeks left, at 10 coins each"]
+  tab.click("Peek at 3524")
+  expect tab.texts(css(".first-turn")) == ["Peek", "Peek", "Peek", "→ 3087"]
+  tab.click("Peek at 0001")
+  tab.click("Peek at 0003")
+  expect tab.texts(css(".first-turn")) == ["→ 2997", "hidden", "→ 0999", "→ 3087"]
+  expect tab.texts(css(".peeks")) == ["0 peeks left, at 10 coins each"]
+}
