@@ -14,6 +14,14 @@
   --cream: #f3ead6;
   --good: #7ddc9a;
   --bad: #ff9b8f;
+  --background: var(--night);
+  --card: var(--panel);
+  --popover: #1a2536;
+  --muted: #182335;
+  --secondary: #24324a;
+  --accent: #2e3f5c;
+  --border: var(--line);
+  --muted-foreground: #a3b0c4;
   --font-heading: "Iowan Old Style", "Palatino Linotype", Palatino, Georgia, "Liberation Serif", serif;
   --font-digits: ui-monospace, "SF Mono", Menlo, Consolas, "DejaVu Sans Mono", monospace;
   --font-size: 15px;
@@ -21,11 +29,13 @@
 }
 
 body {
+  min-height: 100dvh;
   background: radial-gradient(90rem 40rem at 50% -12rem, #1a2740, transparent) no-repeat, var(--night);
 }
 
 h1, h2 {
   color: var(--cream);
+  font-family: var(--font-heading);
   font-weight: 600;
   letter-spacing: 0;
 }
@@ -68,6 +78,9 @@ button.primary:not(:disabled):hover, .button.primary:hover { background: #f3cc7c
 }
 
 .digits { font-family: var(--font-digits) }
+
+.good { color: var(--good) }
+.bad { color: var(--bad) }
 
 .caption {
   color: var(--muted-foreground);

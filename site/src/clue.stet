@@ -20,9 +20,16 @@ pub fn turn_within(cycle: [Number], number: Number) -> Number? {
   cycle[(at + 1) % cycle.size]
 }
 
-pub fn Clue.fits(self, recipe: [Step]) -> Bool {
-  if @peeked is some(next) and next != turn(recipe, @number) { return false }
-  fate_of(recipe, @number) == @fate
+// How a recipe compares with a clue. Where it differs, the case holds what the recipe gives.
+pub type Fit = fits | other_loop | other_count(Size) | other_turn(Number)
+
+pub fn Clue.compare(self, recipe: [Step]) -> Fit {
+  fate = fate_of(recipe, @number)
+  next = turn(recipe, @number)
+  if fate.cycle != @fate.cycle { return :other_loop }
+  if fate.turns != @fate.turns { return :other_count(fate.turns) }
+  if @peeked is some(seen) and seen != next { return :other_turn(next) }
+  :fits
 }
 
 // The loops that these clues have led to, in the order they were found.

@@ -16,10 +16,12 @@ test "a first turn is known only from a peek or from the loop" {
 }
 
 test "a recipe fits if it gives the same loop, the same count and the same peek" {
-  expect clue(kaprekar, 3524, peeked: 3087).fits([:sort_up, :reverse, :take_reverse])
-  expect not clue(kaprekar, 3524, peeked: 3088).fits(kaprekar)
-  expect not Clue { ..clue(kaprekar, 3524), number: 3087 }.fits(kaprekar)
-  expect not clue([:rotate], 1234).fits([:rotate, :swap_halves])  // The same loop, run backward.
+  expect clue(kaprekar, 3524, peeked: 3087).compare([:sort_up, :reverse, :take_reverse]) == :fits
+  expect clue(kaprekar, 3524, peeked: 3088).compare(kaprekar) == :other_turn(3087)
+  expect Clue { ..clue(kaprekar, 3524), number: 3087 }.compare(kaprekar) == :other_count(2)
+
+  // This has the same four numbers, but runs round them backward.
+  expect clue([:rotate], 1234).compare([:rotate, :swap_halves]) == :other_loop
 }
 
 test "each loop is listed once, in the order found" {

@@ -27,10 +27,21 @@
 }
 
 .member, .fed { color: var(--cream) }
+.member:hover, .fed:hover { color: var(--brass); text-decoration: underline }
 .member { padding-inline: 0.2rem }
 .peeked { color: var(--brass) }
 
-.entries { max-height: 32rem }
+.entries {
+  --background: var(--panel);
+  max-height: 32rem;
+}
 
 /* The button's words line up with the numbers above and below it. */
 .first-turn button { margin-inline-start: -0.6rem }
+
+.fit {
+  display: flex;
+  gap: 0.3rem;
+  align-items: center;
+  min-width: 6.4rem;
+}

@@ -5,9 +5,9 @@ with test_tabs
 
 test "the notebook lists each number once, newest first" {
   tab = open_tab("/")
-  expect tab.count(css(".blank")) == 1
+  expect tab.count(css(".notebook .blank")) == 1
   for typed in ["3524", "7777", "1", "3524", "6174"] { feed(tab, typed) }
-  expect tab.count(css(".blank")) == 0
+  expect tab.count(css(".notebook .blank")) == 0
   expect tab.texts(css(".fed")) == ["6174", "0001", "7777", "3524"]
   expect tab.texts(css(".turns")) == ["0", "5", "1", "3"]
   expect tab.texts(css("td .letter")) == ["A", "A", "B", "A"]

@@ -5,3 +5,7 @@ pub fn feed(tab: BrowserTab, typed: Str) {
   tab.type("A number to feed", typed)
   tab.click("Feed it")
 }
+
+pub fn pick(tab: BrowserTab, steps: [Str]) {
+  for step in steps { tab.click(step) }
+}

@@ -1,19 +1,25 @@
 // The screen where a machine is still being worked out.
+import ./bench { Bench }
 import ./cabinet { Cabinet }
-import ./digits { Number }
+import ./digits { Number, show }
 import ./notebook { Notebook }
 import ./session
 
 pub view Workshop() {
   var last_fed: Number? = none
+  var sample = "3524"
 
   live shown = session.clues.first_where(clue => clue.number == @last_fed) else session.clues.last()
 
   fn feed(number: Number) {
     session.feed(number)
     @last_fed = number
+    @sample = show(number)
   }
 
   <Cabinet shown={@shown} on.feed={feed(value)}/>
-  <Notebook/>
+  <div class="desk">
+    <Notebook on.pick={@sample = show(value)}/>
+    <Bench typed={edit @sample}/>
+  </div>
 }

@@ -1,0 +1,63 @@
+import test_tabs { css, open_tab }
+import ./player { feed, pick }
+
+with test_tabs
+
+test "the bench shows the sample after each step, and what each tile would do next" {
+  tab = open_tab("/")
+  expect tab.texts(css(".tile span"))
+    == ["Sort down", "Add reverse", "Subtract reverse", "Subtract start"]
+  tab.type("Try it on", "1093")
+  expect tab.texts(css(".tile small")) == ["9310", "4994", "7192", "0000"]
+
+  pick(tab, ["Sort down", "Subtract start"])
+  expect tab.texts(css(".step .value")) == ["9310", "8217"]
+  expect tab.texts(css(".tile small")) == ["5345", "1089"]
+}
+
+test "steps can be taken out, reordered and cleared" {
+  tab = open_tab("/")
+  pick(tab, ["Add reverse", "Subtract reverse", "Sort down", "Subtract start", "Add reverse"])
+  tab.click("Remove Subtract start")
+  expect tab.texts(css(".step b")) == ["Subtract reverse", "Sort down"]
+
+  tab.drag(css(".step b", text: "Sort down"), css(".step b", text: "Subtract reverse"))
+  expect tab.texts(css(".step b")) == ["Sort down", "Subtract reverse"]
+  expect tab.texts(css(".step .value")) == ["5432", "3087"]
+
+  tab.click("Clear")
+  expect tab.count(css(".step")) == 0 and tab.is_disabled("Clear")
+}
+
+test "a sample that isn't a number shows no working" {
+  tab = open_tab("/")
+  pick(tab, ["Sort down"])
+  expect tab.texts(css(".comparison p")) == ["Repeated, yours reaches 5432 in 1 turn."]
+  tab.type("Try it on", "x")
+  expect tab.texts(css(".step .value")) == [""] and tab.count(css(".comparison")) == 0
+}
+
+test "the bench compares with the machine only where its turn is known" {
+  tab = open_tab("/")
+  feed(tab, "1")
+  pick(tab, ["Sort down"])
+  expect tab.value("Try it on") == "0001"
+  expect tab.texts(css(".comparison p")) == ["Repeated, yours reaches 1000 in 1 turn."]
+
+  tab.click("Try 6174 on your recipe")
+  expect tab.texts(css(".comparison .bad")) == ["But the machine turns 6174 into 6174."]
+
+  pick(tab, ["Subtract reverse"])
+  tab.click("Peek at 0001")
+  expect tab.texts(css(".comparison p"))
+    == ["The machine also turns 0001 into 0999.", "Repeated, yours reaches loop A in 5 turns."]
+}
+
+test "the notebook says which clues the recipe fits" {
+  tab = open_tab("/")
+  for typed in ["3524", "0", "7777"] { feed(tab, typed) }
+  pick(tab, ["Sort down"])
+  expect tab.texts(css(".fit")) == ["Other loop", "Fits", "Other loop"]
+  pick(tab, ["Subtract reverse"])
+  expect tab.texts(css(".fit")) == ["Fits", "Fits", "Fits"]
+}
