@@ -4,13 +4,14 @@ import extra/sortable { Sortable }
 import ./clue { known_turn }
 import ./digits { Number, read, show }
 import ./fate { fate_of }
+import ./guessing { Guessing }
 import ./loops { letter }
 import ./recipe { turn }
 import ./session
 import ./steps { Step }
 
 // `typed` is the text of the sample number.
-pub view Bench(edit typed: Text) {
+pub view Bench(edit typed: Text, on.feed: Number) {
   live sample = read(@typed)
 
   <section class="panel bench">
@@ -44,6 +45,7 @@ pub view Bench(edit typed: Text) {
         if @sample is some(number) { <Comparison sample={number}/> }
       }
     </div>
+    <Guessing on.feed={on.feed(value)}/>
   </section>
 }
 

@@ -41,6 +41,13 @@ test "a recipe that's written differently but does the same wins" {
   expect game.is_solved() and game.spent() == 0 and game.revealed(warm_up()) == kaprekar
 }
 
+test "a recipe that only settles as the secret does, by other turns, doesn't win" {
+  machine = Machine.of([:sort_up, :gaps], Step.all) else panic("it was discarded")
+  var game = Game()
+  game.guess(machine, [:sort_down, :gaps])
+  expect not game.is_solved()
+}
+
 test "a wrong guess costs five coins, however often and however it's written" {
   var game = Game()
   game.guess(warm_up(), [:double])

@@ -3,6 +3,7 @@ import ./clue { Clue, loops_found }
 import ./digits { Number }
 import ./game { Game }
 import ./machine { Level, Serial, invent }
+import ./miss { examine }
 import ./recipe { Recipe }
 import ./steps { Step }
 
@@ -21,9 +22,23 @@ pub live clues = @game.clues(@machine)
 pub live loops = loops_found(@clues)
 pub live revealed = @game.revealed(@machine)
 
+pub live last_miss = if @game.misses.last() is some(guess) {
+  examine(@machine.secret, guess)
+} else {
+  none
+}
+
 pub fn feed(number: Number) { @game.feed(number) }
 
 pub fn peek(clue: Clue) { @game.peek(clue) }
+
+pub fn guess() { @game.guess(@machine, @draft) }
+
+// The secret is put on the bench, where the player can watch it work.
+pub fn give_up() {
+  @game.give_up()
+  set_draft(@machine.secret)
+}
 
 // The position of a clue's loop among those that have been found.
 pub fn loop_index(clue: Clue) -> Size { @loops.find(clue.fate.cycle) else @loops.size }

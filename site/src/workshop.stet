@@ -20,6 +20,6 @@ pub view Workshop() {
   <Cabinet shown={@shown} on.feed={feed(value)}/>
   <div class="desk">
     <Notebook on.pick={@sample = show(value)}/>
-    <Bench typed={edit @sample}/>
+    <Bench typed={edit @sample} on.feed={feed(value)}/>
   </div>
 }

@@ -1,0 +1,77 @@
+// Putting the player's recipe to the machine, and what comes of it.
+import widgets/dialog
+import ./digits { Number, number_count, show }
+import ./game { miss_cost }
+import ./miss { Miss }
+import ./recipe { are_same, collapses, turn }
+import ./session
+
+live is_collapsing = collapses(session.draft)
+live is_ruled_out = session.game.has_ruled_out(session.draft)
+live fitting = session.clues.count(clue => clue.compare(session.draft) == :fits)
+
+live advice = if session.draft.is_empty() {
+  "Guess once your recipe fits the notebook."
+} else if @is_collapsing {
+  "This sends everything straight to {show(turn(session.draft, 0))}. No machine hides such a recipe."
+} else if @is_ruled_out {
+  "You've ruled this one out."
+} else if session.clues.is_empty() {
+  "You have no clues to check it against yet."
+} else {
+  "It fits {@fitting} of your {session.clues.size.with_noun("clue", "clues")}."
+}
+
+action give_up() {
+  skip if running
+
+  detail =
+    "You'll see the recipe and can still unfold the map, but this machine will earn no stars."
+  if await dialog.confirm(
+    "Break the seals?",
+    detail: detail,
+    accept: "Break them",
+    decline: "Keep trying",
+  ) {
+    session.give_up()
+  }
+}
+
+pub view Guessing(on.feed: Number) {
+  <div class="guessing">
+    <p class="advice" role="status">{@advice}</p>
+    <button
+      class="primary"
+      disabled={session.draft.is_empty() or @is_collapsing or @is_ruled_out}
+      on.click={session.guess()}
+    >
+      "Guess this recipe"
+    </button>
+    <div role="status">
+      if session.last_miss is some(miss) { <Report miss={miss} on.feed={on.feed(value)}/> }
+    </div>
+    <footer>
+      <small>"A wrong guess costs {miss_cost} coins."</small>
+      if session.revealed is none {
+        <button class="link" on.click={give_up()}>"Give up"</button>
+      }
+    </footer>
+  </div>
+}
+
+view Report(miss: Miss, on.feed: Number) {
+  <div class="report" key={session.game.misses.size}>
+    <p>
+      <b>"Your last guess was wrong. "</b>
+      "One turn of it agrees with the machine on {miss.agreeing.with_commas()} of the 10,000 numbers. "
+      if miss.needs_peek {
+        "Every number settles just as it should, so only a peek can show the difference, as at {show(miss.lead)}."
+      } else {
+        "They part ways at {show(miss.lead)}."
+      }
+    </p>
+    if not session.game.fed.has(miss.lead) {
+      <button class="small" on.click={on.feed(miss.lead)}>"Feed {show(miss.lead)}"</button>
+    }
+  </div>
+}

@@ -1,0 +1,63 @@
+import test_tabs { css, open_tab }
+import ./player { feed, pick }
+
+with test_tabs
+
+test "the right recipe solves the machine" {
+  tab = open_tab("/")
+  expect tab.is_disabled("Guess this recipe")
+  feed(tab, "3524")
+  feed(tab, "0")
+  pick(tab, ["Sort down"])
+  expect tab.texts(css(".advice")) == ["It fits 1 of your 2 clues."]
+  pick(tab, ["Subtract reverse"])
+  expect tab.texts(css(".advice")) == ["It fits 2 of your 2 clues."]
+  expect tab.count(css(".solved")) == 0
+
+  tab.click("Guess this recipe")
+  expect tab.count(css(".solved")) == 1
+  expect tab.texts(css(".spent")) == ["2 spent"] and tab.count(css(".earned")) == 3
+}
+
+test "a wrong guess is paid for once, and gives a number to try" {
+  tab = open_tab("/")
+  pick(tab, ["Subtract reverse"])
+  tab.double_click("Guess this recipe")
+  expect tab.texts(css(".spent")) == ["5 spent"] and tab.count(css(".solved")) == 0
+  expect tab.is_disabled("Guess this recipe") and tab.is_visible("You've ruled this one out.")
+
+  // The count and the number come from a separate program in Python.
+  expect tab.has_text(css(".report"), "agrees with the machine on 715 of the 10,000")
+  tab.click("Feed 5864")
+  expect tab.texts(css(".fed")) == ["5864"] and tab.texts(css(".fit")) == ["Other loop"]
+  expect tab.texts(css(".spent")) == ["6 spent"] and not tab.is_visible("Feed 5864")
+}
+
+test "a recipe that collapses can't be guessed" {
+  tab = open_tab("/")
+  pick(tab, ["Subtract start"])
+  expect tab.is_visible("This sends everything straight to 0000. No machine hides such a recipe.")
+  expect tab.is_disabled("Guess this recipe")
+}
+
+test "a peek costs ten coins, and going over par costs a star" {
+  tab = open_tab("/")
+  feed(tab, "3524")
+  expect tab.count(css(".earned")) == 3
+  tab.click("Peek at 3524")
+  expect tab.texts(css(".spent")) == ["11 spent"] and tab.count(css(".earned")) == 2
+}
+
+test "giving up asks first, then shows the recipe and forfeits the stars" {
+  tab = open_tab("/")
+  tab.click("Give up")
+  tab.click("Keep trying")
+  expect tab.texts(css(".works li")) == ["sealed", "sealed"]
+
+  tab.click("Give up")
+  tab.click("Break them")
+  expect tab.texts(css(".works li")) == ["Sort down", "Subtract reverse"]
+  expect tab.texts(css(".step b")) == ["Sort down", "Subtract reverse"]
+  tab.click("Guess this recipe")
+  expect tab.count(css(".solved")) == 1 and tab.count(css(".earned")) == 0
+}
