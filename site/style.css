@@ -49,10 +49,13 @@ button.primary:not(:disabled), .button.primary {
 
 button.primary:not(:disabled):hover, .button.primary:hover { background: #f3cc7c }
 
-.page {
+.page, main {
   display: grid;
   grid-template-columns: minmax(0, 1fr);
   gap: 1.25rem;
+}
+
+.page {
   max-width: 78rem;
   margin-inline: auto;
   padding: 1.25rem clamp(0.75rem, 2.5vw, 2rem) 3rem;

@@ -1,15 +1,21 @@
+import site
 import widgets/dialog
 import widgets/tooltips
-import ./score { Score }
+import ./address
+import ./masthead { Masthead }
 import ./session
 import ./solved { Solved }
 import ./workshop { Workshop }
 
+// The built site can be served from any folder.
+const config = site.Config { base: "./" }
+
 view Page() {
   <div class="page">
-    <h1>"Where the Digits Settle"</h1>
-    <Score/>
-    if session.game.is_solved() { <Solved/> } else { <Workshop/> }
+    <Masthead/>
+    <main key={address.name}>
+      if session.game.is_solved() { <Solved/> } else { <Workshop/> }
+    </main>
     <tooltips.Tooltips/>
     <dialog.ConfirmDialog/>
   </div>

@@ -1,6 +1,7 @@
 // Where the player builds a recipe, and watches it work on a sample number.
 import icons { Icon }
 import extra/sortable { Sortable }
+import ./address
 import ./clue { known_turn }
 import ./digits { Number, read, show }
 import ./fate { fate_of }
@@ -38,7 +39,7 @@ pub view Bench(edit typed: Text, on.feed: Number) {
       </label>
       if session.draft.is_empty() {
         <p class="blank">
-          "Pick {session.level.step_count} of the steps above, in the order they run."
+          "Pick {address.level.step_count} of the steps above, in the order they run."
         </p>
       } else {
         <Draft sample={@sample}/>

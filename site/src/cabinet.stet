@@ -1,5 +1,6 @@
 // The machine itself: a slot for a number, the works, and a window on where the number settled.
 import icons { Icon }
+import ./address
 import ./clue { Clue }
 import ./digits { Number, number_count, read, show }
 import ./game { feed_cost }
@@ -12,9 +13,9 @@ pub view Cabinet(shown: Clue?, on.feed: Number) {
   <section class="cabinet" aria-label="The machine">
     <Slot on.feed={on.feed(value)}/>
     <div class="middle">
-      <p class="caption">"The secret recipe has {session.level.step_count} steps"</p>
+      <p class="caption">"The secret recipe has {address.level.step_count} steps"</p>
       <Gears
-        count={session.level.step_count}
+        count={address.level.step_count}
         turns={session.clues.sum(clue => clue.fate.turns + clue.fate.cycle.size)}
         revealed={session.revealed}
       />

@@ -1,4 +1,5 @@
 // Inventing machines. A level and a serial number always give the same one, so a link can share it.
+import json { Json }
 import random
 import ./fate { fate_of }
 import ./flow { Flow, survey }
@@ -13,6 +14,8 @@ pub table Level | title: Str | step_count: Size | tray_size: Size | par: Int {
   tricky        | "Tricky"   | 3                | 8               | 25
   fiendish      | "Fiendish" | 4                | 10              | 40
 }
+
+pub Level is Json
 
 pub type Serial = Int where 1 <= it <= 9999
 

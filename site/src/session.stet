@@ -1,22 +1,28 @@
-// The machine that's on the page, and the player's game with it.
+// The machine that's on the page, and the player's game with it, which is saved at each move.
+import json { Json }
+import storage
+import ./address
 import ./clue { Clue, loops_found }
 import ./digits { Number }
 import ./game { Game }
-import ./machine { Level, Serial, invent }
+import ./machine { invent }
 import ./miss { examine }
 import ./recipe { Recipe }
 import ./steps { Step }
 
-pub live level = Level.warm_up
-pub live serial: Serial = 1
-pub var game = Game()
+// `draft` is the recipe that the player is building.
+data Progress { game: Game = Game(), draft: Recipe = [] }
+Progress is Json
 
-// The recipe that the player is building.
-pub var draft: Recipe = []
+// Each machine that's been touched has an entry, under its name.
+live saved = storage.slot("progress", Map<Text, Progress>())
+live progress = @saved.value.get(address.name) else Progress {}
 
 // The machine is private to this file, so a view can't show more of it than the game allows.
-live machine = invent(@level, @serial)
+live machine = invent(address.level, address.serial)
 
+pub live game = @progress.game
+pub live draft = @progress.draft
 pub live tray = @machine.tray
 pub live clues = @game.clues(@machine)
 pub live loops = loops_found(@clues)
@@ -28,22 +34,30 @@ pub live last_miss = if @game.misses.last() is some(guess) {
   none
 }
 
-pub fn feed(number: Number) { @game.feed(number) }
-
-pub fn peek(clue: Clue) { @game.peek(clue) }
-
-pub fn guess() { @game.guess(@machine, @draft) }
-
-// The secret is put on the bench, where the player can watch it work.
-pub fn give_up() {
-  @game.give_up()
-  set_draft(@machine.secret)
-}
-
 // The position of a clue's loop among those that have been found.
 pub fn loop_index(clue: Clue) -> Size { @loops.find(clue.fate.cycle) else @loops.size }
 
-pub fn set_draft(steps: [Step]) { @draft = steps }
+fn change(make_change: pure fn(edit Progress)) {
+  name = address.name
+  @saved.change(all => make_change(edit all.get_or_insert(name, Progress {})))
+}
+
+pub fn feed(number: Number) { change(it => it.game.feed(number)) }
+
+pub fn peek(clue: Clue) { change(it => it.game.peek(clue)) }
+
+pub fn guess() {
+  (current, recipe) = (@machine, @draft)
+  change(it => it.game.guess(current, recipe))
+}
+
+// The secret is put on the bench, where the player can watch it work.
+pub fn give_up() {
+  change(it => it.game.give_up())
+  set_draft(@machine.secret)
+}
+
+pub fn set_draft(steps: [Step]) { change(it => it.draft = steps) }
 
 pub fn toggle(step: Step) {
   set_draft(if @draft.has(step) { @draft.filter(other => other != step) } else { @draft + [step] })

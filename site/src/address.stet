@@ -1,0 +1,51 @@
+// Which machine is on the page. The address names it, so Back works and a link shares it.
+import json { Json }
+import router
+import storage
+import ./machine { Level, Serial }
+
+// Where the player last was, overall and at each level.
+data Bookmarks { level: Level = :warm_up, serials: Map<Text, Serial> = Map() }
+Bookmarks is Json
+
+live bookmarks = storage.slot("bookmarks", Bookmarks {})
+
+live named_level = Level.from_name(router.query("level") else "")
+live named_serial = Serial.of((router.query("no") else "").to_int() else 0)
+
+pub live level = @named_level else @bookmarks.value.level
+
+pub live serial: Serial = if @level == :warm_up {
+  1
+} else {
+  @named_serial else last_serial(@level)
+}
+
+// This is different for each machine.
+pub live name = "{@level.name}-{@serial}"
+
+pub fn last_serial(level: Level) -> Serial { @bookmarks.value.serials.get(level.name) else 1 }
+
+pub fn link(level: Level, serial: Serial) -> Href { "?level={level.name}&no={serial}" }
+
+// The machine to go on to. There's only one warm-up, and the serial numbers wrap round.
+pub fn next_link() -> Href {
+  if @level == :warm_up { return link(:gentle, last_serial(:gentle)) }
+  link(@level, Serial.of(@serial + 1) else 1)
+}
+
+// An address that doesn't name its machine is completed, or else the page would follow the
+// bookmarks of another tab.
+task keep_place {
+  restart on @level, @serial, @named_level, @named_serial
+
+  (current_level, current_serial) = (@level, @serial)
+  if @named_level is none or @named_serial != current_serial {
+    router.replace(link(current_level, current_serial))
+  }
+
+  @bookmarks.change(it => {
+    it.level = current_level
+    it.serials[current_level.name] = current_serial
+  })
+}

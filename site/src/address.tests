@@ -1,0 +1,92 @@
+import test_tabs { css, open_tab }
+import ./player { feed, pick }
+
+with test_tabs
+
+test "a link names a machine, whose loop is drawn in the order it runs" {
+  // This machine subtracts the reverse and rotates. The loop comes from a program in Python.
+  tab = open_tab("/?level=gentle&no=1")
+  feed(tab, "1234")
+  expect tab.texts(css(".verdict")) == ["1234 reaches loop A in 3 turns"]
+  cycle: List<Text> = ["0919", "7291", "3645", "1828", "5473", "7281", "4545"]
+  expect tab.texts(css(".porthole .member")) == cycle
+  expect tab.texts(css(".found .member")) == cycle
+}
+
+test "each level has its own number of gears and tiles" {
+  tab = open_tab("/")
+  for (level, gears, tiles) in [("Gentle", 2, 6), ("Tricky", 3, 8), ("Fiendish", 4, 10)] {
+    tab.click(level)
+    expect tab.count(css(".gear")) == gears and tab.count(css(".tile")) == tiles
+  }
+}
+
+test "each machine keeps its own game, and each level its place" {
+  tab = open_tab("/")
+  feed(tab, "3524")
+  pick(tab, ["Sort down"])
+  tab.click("Gentle")
+  tab.click("Following machine")
+  expect tab.texts(css(".spent")) == ["0 spent"] and tab.count(css(".step")) == 0
+  feed(tab, "1")
+  feed(tab, "2")
+
+  tab.click("Warm-up")
+  expect tab.texts(css(".fed")) == ["3524"] and tab.texts(css(".step b")) == ["Sort down"]
+  tab.click("Gentle")
+  expect tab.texts(css(".serial")) == ["No. 2"] and tab.texts(css(".fed")) == ["0002", "0001"]
+  tab.click("Previous machine")
+  expect tab.texts(css(".serial")) == ["No. 1"] and tab.count(css(".fed")) == 0
+  tab.back()
+  expect tab.texts(css(".serial")) == ["No. 2"]
+}
+
+test "coming back resumes the game, and refunds no peek" {
+  tab = open_tab("/?level=tricky&no=7")
+  feed(tab, "3524")
+  tab.click("Peek at 3524")
+  tab.visit("/")
+  expect tab.address() == "/?level=tricky&no=7"
+  expect tab.texts(css(".spent")) == ["11 spent"] and tab.count(css(".peeked")) == 1
+}
+
+test "an address that makes no sense leads to a real machine" {
+  (asked, given) = each(
+    ("/?level=cruel&no=3", "/?level=warm_up&no=1"),
+    ("/?level=tricky&no=0", "/?level=tricky&no=1"),
+    ("/?level=gentle&no=10000", "/?level=gentle&no=1"),
+  )
+  expect open_tab(asked).address() == given
+}
+
+test "two tabs share one allowance of peeks, and don't move each other" {
+  (one, other) = (open_tab("/"), open_tab("/"))
+  for typed in ["1", "2", "3", "4"] { feed(one, typed) }
+  one.click("Peek at 0001")
+  other.click("Peek at 0002")
+  one.click("Peek at 0003")
+  expect other.texts(css(".first-turn")) == ["hidden", "→ 2997", "→ 1998", "→ 0999"]
+
+  other.click("Fiendish")
+  expect one.texts(css(".spent")) == ["34 spent"]
+}
+
+test "a saved game that breaks the rules is started afresh" {
+  tab = open_tab("/")
+  feed(tab, "1")
+  saved = tab.stored(:local, "progress") else panic("nothing was saved")
+  tab.store(:local, "progress", saved.replace(`"peeked":[]`, `"peeked":[1,2,3,4]`))
+  tab.reload()
+  expect tab.texts(css(".spent")) == ["0 spent"]
+}
+
+test "going Back while asked about giving up spoils neither machine" {
+  tab = open_tab("/")
+  tab.click("Gentle")
+  tab.click("Give up")
+  tab.back()
+  if tab.is_visible("Break them") { tab.click("Break them") }
+  expect tab.texts(css(".works li")) == ["sealed", "sealed"]
+  tab.forward()
+  expect tab.texts(css(".works li")) == ["sealed", "sealed"]
+}

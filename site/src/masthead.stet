@@ -1,0 +1,46 @@
+// The top of the page: the title, the choice of machine and the score.
+import icons { Icon }
+import ./address { last_serial, link, next_link }
+import ./machine { Level, Serial }
+import ./score { Score }
+
+pub view Masthead() {
+  <header class="masthead">
+    <hgroup>
+      <h1>"Where the Digits Settle"</h1>
+      <p>
+        "A machine repeats a secret recipe. Feed it numbers, see where they end up, and work the recipe out."
+      </p>
+    </hgroup>
+  </header>
+  <div class="bar">
+    <nav class="levels" aria-label="Levels">
+      for level in Level.all {
+        <a
+          href={link(level, last_serial(level))}
+          aria-current={if level == address.level { "true" }}
+        >
+          {level.title}
+        </a>
+      }
+    </nav>
+    <nav class="serials" aria-label="Machines">
+      if address.level == :warm_up {
+        <span class="muted">"Kaprekar's machine"</span>
+      } else {
+        <a
+          class="button icon ghost"
+          aria-label="Previous machine"
+          href={link(address.level, Serial.of(address.serial - 1) else 9999)}
+        >
+          <Icon name={icons.chevron_left}/>
+        </a>
+        <span class="serial">"No. {address.serial}"</span>
+        <a class="button icon ghost" aria-label="Following machine" href={next_link()}>
+          <Icon name={icons.chevron_right}/>
+        </a>
+      }
+    </nav>
+    <Score/>
+  </div>
+}
