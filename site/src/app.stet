@@ -14,7 +14,11 @@ view Page() {
   <div class="page">
     <Masthead/>
     <main key={address.name}>
-      if session.game.is_solved() { <Solved/> } else { <Workshop/> }
+      if session.game.is_solved() and session.revealed is some(secret) {
+        <Solved secret={secret}/>
+      } else {
+        <Workshop/>
+      }
     </main>
     <tooltips.Tooltips/>
     <dialog.ConfirmDialog/>

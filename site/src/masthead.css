@@ -3,6 +3,7 @@
   gap: 1rem;
   align-items: start;
   justify-content: space-between;
+  scroll-margin-top: 2rem;
 }
 
 h1 { font-size: clamp(1.45rem, 4vw, 2.1rem) }

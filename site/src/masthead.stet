@@ -5,7 +5,7 @@ import ./machine { Level, Serial }
 import ./score { Score }
 
 pub view Masthead() {
-  <header class="masthead">
+  <header class="masthead" id="masthead">
     <hgroup>
       <h1>"Where the Digits Settle"</h1>
       <p>

@@ -9,3 +9,8 @@ pub fn feed(tab: BrowserTab, typed: Str) {
 pub fn pick(tab: BrowserTab, steps: [Str]) {
   for step in steps { tab.click(step) }
 }
+
+pub fn solve_warm_up(tab: BrowserTab) {
+  pick(tab, ["Sort down", "Subtract reverse"])
+  tab.click("Guess this recipe")
+}

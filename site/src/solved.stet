@@ -1,9 +1,77 @@
-// The screen for a machine that's been worked out.
+// The screen for a machine that's been worked out: its map, and what can be read from it.
+import icons { Icon }
+import ./address
+import ./atlas { chart }
+import ./digits { show }
+import ./flow { Flow, survey }
+import ./gears { Gears }
+import ./loops { Badge }
+import ./map { FlowMap }
+import ./recipe { Recipe }
 import ./session
 
-pub view Solved() {
-  <section class="solved">
-    <h2>"Solved"</h2>
-    <p class="secret">{(session.revealed else []).map(step => step.title).join(", then ")}</p>
+pub view Solved(secret: Recipe) {
+  live atlas = chart(survey(secret))
+
+  // The loops that the player found keep their letters, and the rest come after.
+  live lettered = session.loops + @atlas.flow.cycles.filter(cycle => not session.loops.has(cycle))
+  live letters = @atlas.flow.cycles.filter_map(cycle => @lettered.find(cycle))
+
+  // The guess was made from further down the page.
+  task show_map { Window.scroll_to("masthead") }
+
+  <div class="solved">
+    <Result secret={secret}/>
+    <div class="chart">
+      <FlowMap atlas={@atlas} letters={@letters}/>
+    </div>
+    <div class="readings">
+      <Legend flow={@atlas.flow} letters={@letters}/>
+    </div>
+  </div>
+}
+
+view Result(secret: Recipe) {
+  <section class="panel result">
+    <header>
+      <h2 tabindex="-1" autofocus>
+        if session.game.has_given_up { "Seals broken" } else { "You worked it out" }
+      </h2>
+      <a class="button primary" href={address.next_link()}>
+        "Next machine"<Icon name={icons.arrow_right}/>
+      </a>
+    </header>
+    <div class="opened"><Gears count={secret.size} turns={0} revealed={secret}/></div>
+    if session.game.answer is some(answer) and answer != secret {
+      <p class="muted twin">
+        "Yours was {answer.map(step => step.title).join(", ")}, which does just the same to all 10,000 numbers."
+      </p>
+    }
+  </section>
+}
+
+view Legend(flow: Flow, letters: [Int]) {
+  live homes = List.filled_by(letters.size, home => home).sorted_by(home => letters[home])
+
+  <section class="panel">
+    <h2>"Where they settle"</h2>
+    <ul class="legend">
+      for home in @homes {
+        size = flow.basin_size(home)
+        <li class="loop-{letters[home]}">
+          <Badge index={letters[home]}/>
+          <div>
+            <span class="digits cycle">
+              {flow.cycles[home].map(number => show(number)).join(" → ")}
+            </span>
+            <span class="share" style.width="{F64(size) / 100.0}%"></span>
+            <small>
+              {size.with_noun("number", "numbers")}
+              if letters[home] >= session.loops.size { " · not in your notebook" }
+            </small>
+          </div>
+        </li>
+      }
+    </ul>
   </section>
 }

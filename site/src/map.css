@@ -1,0 +1,65 @@
+.sky {
+  overflow: hidden;
+  border: 1px solid var(--line);
+  border-radius: 14px;
+  background: var(--well);
+}
+
+.layers {
+  position: relative;
+  background: var(--well);
+}
+
+svg {
+  display: block;
+  max-width: 100%;
+}
+
+.overlay {
+  position: absolute;
+  inset: 0;
+}
+
+.glow {
+  fill: var(--loop);
+  opacity: 0.045;
+}
+
+.band {
+  fill: none;
+  stroke: var(--loop);
+  stroke-linecap: round;
+  animation: unfold 0.8s ease-out backwards;
+}
+
+.twigs { stroke-width: 0.25; stroke-opacity: 0.3 }
+.river { stroke-opacity: 0.8 }
+
+.dots {
+  stroke: color-mix(in srgb, var(--loop) 65%, white);
+  stroke-width: 1.3;
+}
+
+.home circle {
+  fill: var(--well);
+  stroke: var(--loop);
+  stroke-width: 2;
+}
+
+.home .stop { fill: white; stroke-width: 1 }
+
+.home text {
+  fill: var(--loop);
+  font: 600 24px var(--font-heading);
+  text-anchor: middle;
+  dominant-baseline: central;
+}
+
+.home text.alone {
+  fill: white;
+  font: 700 15px var(--font-digits);
+}
+
+@keyframes unfold {
+  from { opacity: 0 }
+}

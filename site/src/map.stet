@@ -1,0 +1,79 @@
+// The map of all ten thousand numbers flowing home.
+import extra/zoomable { Zoomable }
+import ./atlas { Atlas, core, height, width }
+import ./digits { show }
+import ./loops { letter }
+import ./strokes { bands, river_widths }
+
+const unfolding_ms = 2200
+
+// `letters` has the index of each loop's letter and color.
+pub view FlowMap(atlas: Atlas, letters: [Int]) {
+  <Zoomable class="sky" label="The map of all ten thousand numbers" most={12.0}>
+    <div class="layers">
+      <Basins atlas={atlas} letters={letters}/>
+      <svg class="overlay" viewBox="0 0 {width} {height}" aria-hidden="true">
+        for home in 0..atlas.discs.size {
+          <Home atlas={atlas} home={home} index={letters[home]}/>
+        }
+      </svg>
+    </div>
+  </Zoomable>
+}
+
+// The bands appear one after another, from the loops outward.
+view Basins(atlas: Atlas, letters: [Int]) {
+  live drawn = bands(atlas)
+  live longest = atlas.flow.longest()
+
+  <svg
+    class="basins" width={width}
+    viewBox="0 0 {width} {height}"
+    role="img"
+    aria-label="Each number is a dot, joined to the number that it turns into"
+  >
+    for home, disc in atlas.discs key home {
+      <circle
+        class="glow loop-{letters[home]}"
+        cx={disc.center.x}
+        cy={disc.center.y}
+        r={disc.radius + 6.0}
+      />
+    }
+    for i, band in @drawn key i {
+      <g
+        class="band loop-{letters[band.home]}"
+        style.animation-delay="{unfolding_ms * band.turns / (@longest + 1)}ms"
+      >
+        <path class="twigs" d={band.twigs}/>
+        for size, river in band.rivers if not river.is_empty() key size {
+          <path class="river" d={river} stroke-width={river_widths[size]}/>
+        }
+        <path class="dots" d={band.dots}/>
+      </g>
+    }
+  </svg>
+}
+
+// A number that turns into itself is written out. A longer loop is a ring of dots round its letter.
+view Home(atlas: Atlas, home: Size, index: Size) {
+  live cycle = atlas.flow.cycles[home]
+  live center = atlas.discs[home].center
+
+  <g class="home loop-{index}">
+    <circle cx={@center.x} cy={@center.y} r={core}/>
+    if @cycle.size == 1 {
+      <text class="alone" x={@center.x} y={@center.y}>{show(@cycle[0])}</text>
+    } else {
+      <text x={@center.x} y={@center.y}>{letter(index)}</text>
+      for number in @cycle {
+        <circle
+          class="stop"
+          cx={atlas.sites[number].point.x}
+          cy={atlas.sites[number].point.y}
+          r="3.5"
+        />
+      }
+    }
+  </g>
+}
