@@ -34,6 +34,7 @@ body {
 }
 
 h1, h2 {
+  margin: 0;
   color: var(--cream);
   font-family: var(--font-heading);
   font-weight: 600;

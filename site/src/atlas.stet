@@ -57,6 +57,17 @@ pub fn chart(take flow: Flow) -> Atlas {
   Atlas { flow, discs, sites }
 }
 
+// The number whose dot is nearest to a point, if any is close.
+pub fn Atlas.number_near(self, point: Point) -> Number? {
+  var nearest: Number? = none, least = 24.0
+  for number, site in @sites {
+    distance = site.point.distance_to(point)
+    if distance < least { (nearest, least) = (number, distance) }
+  }
+
+  nearest
+}
+
 // The outer edge of each band, from the loop's own. A crowded band gets more room.
 fn band_edges(flow: Flow, home: Size, radius: F64) -> List<F64> {
   turns = flow.courses.filter(course => course.home == home).map(course => course.turns)

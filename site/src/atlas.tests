@@ -21,3 +21,9 @@ test "every number has its own place in its loop's disc, and each turn takes it 
     if course.turns > 0 { expect atlas.sites[course.next].distance < site.distance }
   }
 }
+
+test "a point picks the nearest dot, and empty sky picks none" {
+  atlas = chart(survey(kaprekar))
+  expect atlas.number_near(atlas.sites[3524].point) == 3524
+  expect atlas.number_near(Point { x: 1.0, y: 1.0 }) is none
+}

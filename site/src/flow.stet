@@ -48,3 +48,10 @@ pub fn Flow.longest(self) -> Int { @courses.map(course => course.turns).max() el
 pub fn Flow.settled_within(self, turns: Int) -> Int {
   @courses.count(course => course.turns <= turns)
 }
+
+// The numbers that this one passes through, from itself to the first that's in its loop.
+pub fn Flow.way_home(self, number: Number) -> List<Number> {
+  var way: List<Number> = [number]
+  for taken in 0..@courses[number].turns { way.push(@courses[way[taken]].next) }
+  way
+}

@@ -7,6 +7,7 @@
 
 .layers {
   position: relative;
+  cursor: crosshair;
   background: var(--well);
 }
 

@@ -1,18 +1,40 @@
 // The map of all ten thousand numbers flowing home.
 import extra/zoomable { Zoomable }
 import ./atlas { Atlas, core, height, width }
-import ./digits { show }
+import ./digits { Number, show }
+import ./geometry { Point }
 import ./loops { letter }
 import ./strokes { bands, river_widths }
+import ./tracing { Route }
 
 const unfolding_ms = 2200
 
-// `letters` has the index of each loop's letter and color.
-pub view FlowMap(atlas: Atlas, letters: [Int]) {
+// `letters` has the index of each loop's letter and color. `on.hover` is given the number under the
+// mouse, and `on.pick` one that's clicked or tapped.
+pub view FlowMap(
+  atlas: Atlas,
+  letters: [Int],
+  traced: Number?,
+  on.hover: Number?,
+  on.pick: Number,
+) {
+  fn number_at(event: PointerEvent) -> Number? {
+    atlas.number_near(Point {
+      x: event.x * width / event.width,
+      y: event.y * height / event.height,
+    })
+  }
+
   <Zoomable class="sky" label="The map of all ten thousand numbers" most={12.0}>
-    <div class="layers">
+    <div
+      class="layers"
+      on.pointermove={if not event.touch { on.hover(number_at(event)) }}
+      on.pointerleave={on.hover(none)}
+      on.click={if number_at(event) is some(number) { on.pick(number) }}
+    >
       <Basins atlas={atlas} letters={letters}/>
       <svg class="overlay" viewBox="0 0 {width} {height}" aria-hidden="true">
+        if traced is some(number) { <Route atlas={atlas} number={number}/> }
         for home in 0..atlas.discs.size {
           <Home atlas={atlas} home={home} index={letters[home]}/>
         }
@@ -27,7 +49,8 @@ view Basins(atlas: Atlas, letters: [Int]) {
   live longest = atlas.flow.longest()
 
   <svg
-    class="basins" width={width}
+    class="basins"
+    width={width}
     viewBox="0 0 {width} {height}"
     role="img"
     aria-label="Each number is a dot, joined to the number that it turns into"

@@ -2,15 +2,20 @@
 import icons { Icon }
 import ./address
 import ./atlas { chart }
-import ./digits { show }
+import ./digits { Number, read, show }
 import ./flow { Flow, survey }
 import ./gears { Gears }
 import ./loops { Badge }
 import ./map { FlowMap }
 import ./recipe { Recipe }
 import ./session
+import ./tracing { Tracer }
 
 pub view Solved(secret: Recipe) {
+  var typed = show(session.game.fed.last() else 3524)
+  var hovered: Number? = none
+
+  live traced = @hovered else read(@typed)
   live atlas = chart(survey(secret))
 
   // The loops that the player found keep their letters, and the rest come after.
@@ -20,12 +25,26 @@ pub view Solved(secret: Recipe) {
   // The guess was made from further down the page.
   task show_map { Window.scroll_to("masthead") }
 
+  // Typing takes over from a mouse that's resting on the map.
+  task follow_typing {
+    restart on @typed
+
+    @hovered = none
+  }
+
   <div class="solved">
     <Result secret={secret}/>
     <div class="chart">
-      <FlowMap atlas={@atlas} letters={@letters}/>
+      <FlowMap
+        atlas={@atlas}
+        letters={@letters}
+        traced={@traced}
+        on.hover={@hovered = value}
+        on.pick={@typed = show(value)}
+      />
     </div>
     <div class="readings">
+      <Tracer flow={@atlas.flow} letters={@letters} typed={edit @typed} traced={@traced}/>
       <Legend flow={@atlas.flow} letters={@letters}/>
     </div>
   </div>
@@ -41,7 +60,7 @@ view Result(secret: Recipe) {
         "Next machine"<Icon name={icons.arrow_right}/>
       </a>
     </header>
-    <div class="opened"><Gears count={secret.size} turns={0} revealed={secret}/></div>
+    <div class="opened"><Gears count={secret.size} turns={0} revealed={copy secret}/></div>
     if session.game.answer is some(answer) and answer != secret {
       <p class="muted twin">
         "Yours was {answer.map(step => step.title).join(", ")}, which does just the same to all 10,000 numbers."

@@ -1,0 +1,62 @@
+import test_tabs { BrowserTab, css, open_tab }
+import ./atlas { chart }
+import ./flow { survey }
+import ./geometry { Point }
+import ./player { feed, solve_warm_up }
+import ./recipe { kaprekar }
+
+with test_tabs
+
+fn place_of(number: Number) -> Point { chart(survey(kaprekar)).sites[number].point }
+
+test "the last number fed is followed home, and then any that's typed" {
+  tab = open_tab("/")
+  feed(tab, "2111")
+  solve_warm_up(tab)
+  expect tab.texts(css(".way li")) == ["2111", "0999", "8991", "8082", "8532", "6174"]
+  expect tab.texts(css(".taken")) == ["It takes 5 turns to reach loop A."]
+
+  tab.type("Follow a number", "7777")
+  expect tab.texts(css(".way li")) == ["7777", "0000"]
+  expect tab.texts(css(".taken")) == ["It takes 1 turn to reach loop B."]
+  line = tab.attribute(css(".route .line"), "d") else ""
+  expect line.starts_with("M{place_of(7777).svg()}") and line.ends_with(place_of(0).svg())
+
+  tab.type("Follow a number", "6174")
+  expect tab.texts(css(".way li")) == ["6174"] and tab.count(css(".route")) == 1
+  tab.type("Follow a number", "")
+  expect tab.count(css(".route")) == 0 and tab.count(css(".way")) == 0
+}
+
+fn point_at_dot(tab: BrowserTab, number: Number) {
+  scale = tab.bounding_box(css(".layers")).width / width
+  place = place_of(number)
+  tab.point_at(css(".layers"), place.x * scale, place.y * scale)
+}
+
+test "pointing at a dot follows it for a moment, and a click keeps it" {
+  tab = open_tab("/")
+  solve_warm_up(tab)
+  point_at_dot(tab, 7777)
+  expect tab.texts(css(".route text")) == ["7777"]
+  tab.hover(css("h1"))
+  expect tab.texts(css(".route text")) == ["3524"]
+
+  point_at_dot(tab, 7777)
+  tab.pointer_down()
+  tab.pointer_up()
+  tab.hover(css("h1"))
+  expect tab.texts(css(".route text")) == ["7777"] and tab.value("Follow a number") == "7777"
+
+  point_at_dot(tab, 7777)
+  tab.type("Follow a number", "12")
+  expect tab.texts(css(".route text")) == ["0012"]
+}
+
+test "the pointer still finds the right dot when the map is zoomed in" {
+  tab = open_tab("/")
+  solve_warm_up(tab)
+  tab.click("Zoom in")
+  point_at_dot(tab, 6174)
+  expect tab.texts(css(".route text")) == ["6174"]
+}
