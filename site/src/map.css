@@ -16,6 +16,9 @@ svg {
   max-width: 100%;
 }
 
+.basins { transition: opacity 0.4s }
+.flowing .basins { opacity: 0.3 }
+
 .overlay {
   position: absolute;
   inset: 0;
@@ -40,6 +43,10 @@ svg {
   stroke: color-mix(in srgb, var(--loop) 65%, white);
   stroke-width: 1.3;
 }
+
+/* A basin with only a few numbers has room to draw them larger. */
+.sparse .twigs { stroke-width: 0.7; stroke-opacity: 0.6 }
+.sparse .dots { stroke-width: 3 }
 
 .home circle {
   fill: var(--well);

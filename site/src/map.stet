@@ -4,6 +4,7 @@ import ./atlas { Atlas, core, height, width }
 import ./digits { Number, show }
 import ./geometry { Point }
 import ./loops { letter }
+import ./playback { Tide }
 import ./strokes { bands, river_widths }
 import ./tracing { Route }
 
@@ -15,6 +16,7 @@ pub view FlowMap(
   atlas: Atlas,
   letters: [Int],
   traced: Number?,
+  time: F64,
   on.hover: Number?,
   on.pick: Number,
 ) {
@@ -28,12 +30,14 @@ pub view FlowMap(
   <Zoomable class="sky" label="The map of all ten thousand numbers" most={12.0}>
     <div
       class="layers"
+      class.flowing={time > 0.0}
       on.pointermove={if not event.touch { on.hover(number_at(event)) }}
       on.pointerleave={on.hover(none)}
       on.click={if number_at(event) is some(number) { on.pick(number) }}
     >
       <Basins atlas={atlas} letters={letters}/>
       <svg class="overlay" viewBox="0 0 {width} {height}" aria-hidden="true">
+        if time > 0.0 { <Tide atlas={atlas} letters={letters} time={time}/> }
         if traced is some(number) { <Route atlas={atlas} number={number}/> }
         for home in 0..atlas.discs.size {
           <Home atlas={atlas} home={home} index={letters[home]}/>
@@ -47,6 +51,7 @@ pub view FlowMap(
 view Basins(atlas: Atlas, letters: [Int]) {
   live drawn = bands(atlas)
   live longest = atlas.flow.longest()
+  live is_sparse = List.filled_by(atlas.discs.size, home => atlas.flow.basin_size(home) < 150)
 
   <svg
     class="basins"
@@ -66,6 +71,7 @@ view Basins(atlas: Atlas, letters: [Int]) {
     for i, band in @drawn key i {
       <g
         class="band loop-{letters[band.home]}"
+        class.sparse={@is_sparse[band.home]}
         style.animation-delay="{unfolding_ms * band.turns / (@longest + 1)}ms"
       >
         <path class="twigs" d={band.twigs}/>

@@ -22,6 +22,8 @@
 .chart { grid-area: chart; gap: 0.6rem }
 .readings { grid-area: readings }
 
+.key { font-size: 0.9rem }
+
 .legend {
   display: grid;
   gap: 0.7rem;

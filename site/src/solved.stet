@@ -7,6 +7,7 @@ import ./flow { Flow, survey }
 import ./gears { Gears }
 import ./loops { Badge }
 import ./map { FlowMap }
+import ./playback { Playback }
 import ./recipe { Recipe }
 import ./session
 import ./tracing { Tracer }
@@ -14,6 +15,7 @@ import ./tracing { Tracer }
 pub view Solved(secret: Recipe) {
   var typed = show(session.game.fed.last() else 3524)
   var hovered: Number? = none
+  var time = 0.0
 
   live traced = @hovered else read(@typed)
   live atlas = chart(survey(secret))
@@ -35,13 +37,18 @@ pub view Solved(secret: Recipe) {
   <div class="solved">
     <Result secret={secret}/>
     <div class="chart">
+      <Playback flow={@atlas.flow} time={edit @time}/>
       <FlowMap
         atlas={@atlas}
         letters={@letters}
         traced={@traced}
+        time={@time}
         on.hover={@hovered = value}
         on.pick={@typed = show(value)}
       />
+      <p class="muted key">
+        "Each dot is a number, joined to the one it turns into. The further out it lies, the more turns it takes."
+      </p>
     </div>
     <div class="readings">
       <Tracer flow={@atlas.flow} letters={@letters} typed={edit @typed} traced={@traced}/>

@@ -66,3 +66,14 @@ pub fn curve_from(atlas: Atlas, number: Number) -> Curve {
 pub fn Curve.svg(self) -> Text {
   "M{@from.svg()}C{@leaving.svg()} {@arriving.svg()} {@to.svg()}"
 }
+
+// The point that's this far along the curve, from 0 to 1.
+pub fn Curve.at(self, part: F64) -> Point {
+  rest = 1.0 - part
+  (a, b, c, d) =
+    (rest * rest * rest, 3.0 * rest * rest * part, 3.0 * rest * part * part, part * part * part)
+  Point {
+    x: a * @from.x + b * @leaving.x + c * @arriving.x + d * @to.x,
+    y: a * @from.y + b * @leaving.y + c * @arriving.y + d * @to.y,
+  }
+}
