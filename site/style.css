@@ -3,7 +3,7 @@
 @palette { color: #e5b75c; gray: cool }
 
 /* The page is always dark, since the map is drawn in light on a night sky. */
-:root {
+:root.dark {
   color-scheme: dark;
   --night: #0b111b;
   --panel: #131c2a;
@@ -42,6 +42,7 @@ h1, h2 {
 }
 
 h2 { font-size: 1.3rem }
+p { margin: 0 }
 
 button.primary:not(:disabled), .button.primary {
   background: var(--brass);
@@ -57,7 +58,7 @@ button.primary:not(:disabled):hover, .button.primary:hover { background: #f3cc7c
 }
 
 .page {
-  max-width: 78rem;
+  max-width: 82rem;
   margin-inline: auto;
   padding: 1.25rem clamp(0.75rem, 2.5vw, 2rem) 3rem;
 }

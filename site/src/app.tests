@@ -40,3 +40,39 @@ test "the dice feed a number" {
   tab.click("Feed a random number")
   expect tab.count(css(".ring")) == 1
 }
+
+test "the help explains this machine's steps, and only the warm-up tells its secret" {
+  tab = open_tab("/")
+  expect tab.count(css(".note")) == 1
+  tab.click("Tricky")
+  expect tab.count(css(".note")) == 0
+  tiles = tab.texts(css(".tile span"))
+  tab.click("How to play")
+  expect tab.texts(css("dialog dt")) == tiles
+  tab.press("escape")
+  expect tab.count(css("dialog")) == 0
+}
+
+test "each screen fits a phone" {
+  tab = open_tab("/?level=fiendish&no=1")
+  tab.resize(360, 740)
+  for typed in ["1", "1234", "9876"] { feed(tab, typed) }
+  tab.click("Rotate")
+  expect not tab.overflows_horizontally(css(".entries"))
+  for target in [
+    "Multiply halves", "Peek at 1234", "Guess this recipe", "Give up", "Break them",
+    "Guess this recipe",
+  ] {
+    tab.click(target)
+    expect not tab.overflows_horizontally(css("html"))
+  }
+
+  expect tab.count(css(".basins")) == 1
+}
+
+test "no run of clicks and typing breaks the page" {
+  set_time_limit(120s)
+  tab = open_tab(each("/", "/?level=tricky&no=2"))
+  tab.run_random_steps(60)
+  expect tab.count(css("h1")) == 1
+}

@@ -1,10 +1,10 @@
 .cabinet {
   --rivet: radial-gradient(circle, var(--brass) 0 2px, #4d3c1b 3px, transparent 4.5px);
   display: grid;
-  grid-template-columns: 15rem minmax(0, 1fr) 17rem;
-  gap: 1rem 2rem;
+  grid-template-columns: minmax(0, 1fr) minmax(0, 1.4fr) minmax(0, 1.1fr);
+  gap: 1rem;
   align-items: center;
-  padding: 0.9rem 2.5rem 0.7rem;
+  padding: 1.1rem 1.5rem 0.9rem;
   border: 1px solid var(--brass-dim);
   border-radius: 20px;
   background:
@@ -27,7 +27,7 @@
 
 input {
   width: 100%;
-  height: 4.6rem;
+  height: 4.3rem;
   padding: 0 0 0 0.25em;
   border: 2px solid var(--brass-dim);
   border-radius: 10px;
@@ -35,7 +35,7 @@ input {
   box-shadow: inset 0 2px 8px #0009;
   color: #1b1609;
   caret-color: #1b1609;
-  font: 700 2.8rem var(--font-digits);
+  font: 700 2.5rem var(--font-digits);
   letter-spacing: 0.25em;
   text-align: center;
 }
@@ -44,9 +44,11 @@ input::placeholder { color: #7a6f55 }
 
 .buttons {
   display: grid;
-  grid-template-columns: 1fr 1fr;
-  gap: 0.5rem;
+  grid-template-columns: 1fr auto;
+  gap: 0.4rem;
 }
+
+.buttons button { padding-inline: 0.6rem }
 
 #slot-hint {
   color: var(--muted-foreground);
@@ -75,14 +77,20 @@ input::placeholder { color: #7a6f55 }
 
 .arrival { animation: arrive 0.8s cubic-bezier(0.2, 0.7, 0.2, 1) }
 
-.verdict { min-height: 1.5em }
+.verdict { min-height: 2.6em; line-height: 1.3; text-wrap: balance }
 .verdict b { color: var(--cream) }
 
 @keyframes arrive {
   from { opacity: 0; rotate: -120deg; scale: 0.4 }
 }
 
-@media (max-width: 56rem) {
+@container (max-width: 46rem) {
+  input { height: 3.4rem; font-size: 1.9rem }
+  .caption { letter-spacing: 0.03em }
+  .buttons { grid-template-columns: 1fr }
+}
+
+@container (max-width: 35rem) {
   .cabinet {
     grid-template-columns: repeat(2, minmax(0, 1fr));
     gap: 0.9rem;
@@ -90,12 +98,5 @@ input::placeholder { color: #7a6f55 }
   }
 
   .middle { grid-area: 1 / 1 / 2 / 3 }
-  .middle :global(.works) { width: 80% }
-}
-
-@media (max-width: 34rem) {
-  input { height: 3.4rem; font-size: 1.9rem }
-  label.caption { letter-spacing: 0.04em }
-  .buttons { grid-template-columns: 1fr }
-  .verdict { min-height: 3em; font-size: 0.9rem }
+  .middle :global(svg) { max-height: 6.5rem }
 }

@@ -30,6 +30,7 @@ pub view FlowMap(
   <Zoomable class="sky" label="The map of all ten thousand numbers" most={12.0}>
     <div
       class="layers"
+      role="presentation"
       class.flowing={time > 0.0}
       on.pointermove={if not event.touch { on.hover(number_at(event)) }}
       on.pointerleave={on.hover(none)}

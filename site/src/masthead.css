@@ -7,7 +7,7 @@
 }
 
 h1 { font-size: clamp(1.45rem, 4vw, 2.1rem) }
-hgroup p { color: var(--muted-foreground) }
+hgroup p { margin-top: 0.2rem; color: var(--muted-foreground) }
 
 .bar {
   display: flex;

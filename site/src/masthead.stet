@@ -1,6 +1,7 @@
 // The top of the page: the title, the choice of machine and the score.
 import icons { Icon }
 import ./address { last_serial, link, next_link }
+import ./help { HelpButton }
 import ./machine { Level, Serial }
 import ./score { Score }
 
@@ -12,6 +13,7 @@ pub view Masthead() {
         "A machine repeats a secret recipe. Feed it numbers, see where they end up, and work the recipe out."
       </p>
     </hgroup>
+    <HelpButton/>
   </header>
   <div class="bar">
     <nav class="levels" aria-label="Levels">

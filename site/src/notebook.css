@@ -32,7 +32,6 @@
 .peeked { color: var(--brass) }
 
 .entries {
-  --background: var(--panel);
   max-height: 32rem;
 }
 
@@ -44,4 +43,12 @@
   gap: 0.3rem;
   align-items: center;
   min-width: 6.4rem;
+}
+
+/* All five columns have to fit a phone, or the peeks would be out of sight. */
+@container (max-width: 34rem) {
+  .entries :global(:is(th, td)) { padding-inline: 0.25rem; font-size: 0.8rem }
+  .first-turn button :global(svg) { display: none }
+  .first-turn button { color: var(--brass) }
+  .fit { min-width: 0; gap: 0.1rem }
 }

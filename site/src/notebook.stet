@@ -27,7 +27,7 @@ pub view Notebook(on.pick: Number) {
     data_table.column("first_turn", "First turn", has_data: false),
     data_table.column("fit", "Your recipe", has_data: false),
   ]
-  live table = data_table.table(@entries, entry => show(entry.number), @columns, is_paged: false)
+  live table = data_table.table(@entries, entry => show(entry.number), @columns)
 
   <section class="panel notebook">
     <header>
@@ -50,6 +50,7 @@ pub view Notebook(on.pick: Number) {
           }
         }
       </data_table.Table>
+      if @table.page_count > 1 { <data_table.Footer table={@table}/> }
     }
   </section>
 }

@@ -29,3 +29,11 @@ test "a peek shows one turn, and there are only three" {
   expect tab.texts(css(".first-turn")) == ["→ 2997", "hidden", "→ 0999", "→ 3087"]
   expect tab.texts(css(".peeks")) == ["0 peeks left, at 10 coins each"]
 }
+
+test "a long notebook is split into pages, and loses nothing" {
+  tab = open_tab("/")
+  for number in 1..=27 { feed(tab, "{number}") }
+  expect tab.count(css(".fed")) == 25
+  tab.click("Next page")
+  expect tab.texts(css(".fed")) == ["0002", "0001"]
+}

@@ -6,8 +6,8 @@ pub table Step    | title: Str         | meaning: Str {
   reverse         | "Reverse"          | "Read the digits backward."
   rotate          | "Rotate"           | "Move the first digit to the end."
   swap_halves     | "Swap halves"      | "Swap the first two digits with the last two."
-  sort_down       | "Sort down"        | "Put the largest digit first and the smallest last."
-  sort_up         | "Sort up"          | "Put the smallest digit first and the largest last."
+  sort_down       | "Sort down"        | "Order the digits, largest first."
+  sort_up         | "Sort up"          | "Order the digits, smallest first."
   flip            | "Take from 9999"   | "Take each digit from 9."
   nudge           | "Nudge digits"     | "Add 1 to each digit. A 9 becomes a 0."
   gaps            | "Digit gaps"       | "Write each digit's distance from the next, and the last's from the first."
@@ -18,7 +18,7 @@ pub table Step    | title: Str         | meaning: Str {
   add_digits      | "Add digit sum"    | "Add the sum of the four digits."
   double          | "Double"           | "Multiply by 2."
   halve           | "Halve"            | "Divide by 2, and drop any remainder."
-  multiply_halves | "Multiply halves"  | "Multiply the first two digits by the last two."
+  multiply_halves | "Multiply halves"  | "Multiply the left pair by the right pair."
 }
 
 pub Step is Json

@@ -1,10 +1,14 @@
-.desk {
+.desk, .evidence {
   display: grid;
-  grid-template-columns: minmax(0, 1fr) 28rem;
+  grid-template-columns: minmax(0, 1fr);
   gap: 1.25rem;
-  align-items: start;
 }
 
-@media (max-width: 60rem) {
-  .desk { grid-template-columns: minmax(0, 1fr) }
+.desk { align-items: start }
+
+/* The cabinet arranges itself by the width of this column. */
+.evidence { container-type: inline-size }
+
+@media (min-width: 56rem) {
+  .desk { grid-template-columns: minmax(0, 1fr) clamp(22rem, 33vw, 28rem) }
 }

@@ -2,6 +2,7 @@
 import ./bench { Bench }
 import ./cabinet { Cabinet }
 import ./digits { Number, show }
+import ./help { WarmUpNote }
 import ./notebook { Notebook }
 import ./session
 
@@ -17,9 +18,12 @@ pub view Workshop() {
     @sample = show(number)
   }
 
-  <Cabinet shown={@shown} on.feed={feed(value)}/>
+  <WarmUpNote/>
   <div class="desk">
-    <Notebook on.pick={@sample = show(value)}/>
+    <div class="evidence">
+      <Cabinet shown={@shown} on.feed={feed(value)}/>
+      <Notebook on.pick={@sample = show(value)}/>
+    </div>
     <Bench typed={edit @sample} on.feed={feed(value)}/>
   </div>
 }

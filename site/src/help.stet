@@ -1,0 +1,77 @@
+// The rules, for a player.
+import icons { Icon }
+import widgets/dialog
+import ./address
+import ./game { feed_cost, miss_cost, most_peeks, peek_cost }
+import ./session
+
+pub view HelpButton() {
+  var is_open = false
+
+  <button class="ghost opener" aria-label="How to play" on.click={@is_open = true}>
+    <Icon name={icons.book_open}/><span class="wide-only">"How to play"</span>
+  </button>
+  if @is_open {
+    <dialog.Dialog class="help" aria-label="How to play" on.close={@is_open = false}>
+      <header>
+        <h2>"How to play"</h2>
+        <button class="icon ghost" aria-label="Close" on.click={@is_open = false}>
+          <Icon name={icons.x}/>
+        </button>
+      </header>
+      <Rules/>
+    </dialog.Dialog>
+  }
+}
+
+view Rules() {
+  <div class="rules">
+    <p>
+      "A machine hides a recipe of a few steps. One pass through them is a "<b>"turn"</b>
+      ", and the machine keeps turning until a number comes round again, in a "<b>"loop"</b>"."
+    </p>
+    <ol>
+      <li>
+        <b>"Feed it"</b>
+        " a number, for {feed_cost.with_noun("coin", "coins")}. You learn its loop and "
+        "the turns it took. A loop is written from its smallest number, wherever it was entered."
+      </li>
+      <li>
+        <b>"Build a recipe"</b>
+        " from the steps on offer, each used at most once. Trying it is free. "
+        "Start with the loops, where each number is exactly one turn from the next."
+      </li>
+      <li>
+        <b>"Peek"</b>
+        " at a number's first turn, for {peek_cost} coins. You have {most_peeks} peeks."
+      </li>
+      <li>
+        <b>"Guess."</b>" You win if one turn of yours agrees with the machine's on all 10,000 "
+        "numbers, even if its steps differ. A wrong guess costs {miss_cost} coins."
+      </li>
+    </ol>
+    <p>
+      "Numbers always have four digits. Leading zeros count, so 0012 reversed is 2100, and sums "
+      "wrap round, so 9999 + 2 is 0001 and 0000 − 1 is 9999."
+    </p>
+    <p>
+      "Coins never run out. Spend no more than par for three stars, or twice par for two. "
+      "To challenge a friend, send them this page's address."
+    </p>
+    <h3>"This machine's steps"</h3>
+    <dl>
+      for step in session.tray { <div><dt>{step.title}</dt><dd>{step.meaning}</dd></div> }
+    </dl>
+  </div>
+}
+
+// The warm-up tells its secret in words, and leaves the player to build it.
+pub view WarmUpNote() {
+  if address.level == :warm_up {
+    <p class="note">
+      <b>"Start with a famous one. "</b>
+      "Sort a number's digits both ways and subtract, over and over, and you'll nearly always reach 6174. "
+      "That's what this machine does. Feed it a few numbers, then build its recipe from two steps."
+    </p>
+  }
+}
