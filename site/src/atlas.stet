@@ -4,7 +4,7 @@
 // for each turn that they take. A number owns a wedge of the disc, which it shares out among the
 // numbers that turn into it.
 import ./digits { Number, number_count }
-import ./flow { Flow }
+import ./flow { Course, Flow }
 import ./geometry { Point }
 import ./packing { Disc, pack }
 
@@ -41,15 +41,7 @@ pub fn chart(take flow: Flow) -> Atlas {
   sites = List.filled_by(number_count, number => {
     course = flow.courses[number]
     angle = wedges[number].start + wedges[number].span / 2.0
-    distance = if course.turns > 0 {
-      (inner, outer) = (bands[course.home][course.turns - 1], bands[course.home][course.turns])
-      inner + (outer - inner) * depth_in_band(number, catchments[number])
-    } else if course.next == number {
-      0.0
-    } else {
-      core
-    }
-
+    distance = distance_out(number, course, catchments[number], bands[course.home])
     point = discs[course.home].center.toward(angle, distance)
     Site { point, angle, distance, catchment: catchments[number] }
   })
@@ -79,6 +71,14 @@ fn band_edges(flow: Flow, home: Size, radius: F64) -> List<F64> {
   }
 
   edges
+}
+
+// A number that turns into itself is at the very middle, and a longer loop is on the core's edge.
+fn distance_out(number: Int, course: Course, catchment: Int, edges: [F64]) -> F64 {
+  if course.next == number { return 0.0 }
+  if course.turns == 0 { return core }
+  (inner, outer) = (edges[course.turns - 1], edges[course.turns])
+  inner + (outer - inner) * depth_in_band(number, catchment)
 }
 
 // Numbers that nothing turns into are the great majority, and are scattered through their band so

@@ -82,3 +82,11 @@ test "stars follow par, and giving up forfeits them" {
   game.guess(warm_up(), kaprekar)
   expect game.is_solved() and game.stars(6) == 0
 }
+
+test "no clue ever rules out the secret itself" (numbers: List<Number>) {
+  machine = Machine.of([:take_reverse, :rotate], Step.all) else panic("it was discarded")
+  var game = fed_with(numbers)
+  unpeeked = game.clues(machine)
+  for clue in unpeeked { game.peek(clue) }
+  for clue in game.clues(machine) { expect clue.compare(machine.secret) == :fits }
+}

@@ -19,6 +19,8 @@ live advice = if session.draft.is_empty() {
   "You've ruled this one out."
 } else if session.clues.is_empty() {
   "You have no clues to check it against yet."
+} else if @fitting == session.clues.size {
+  "It fits every clue so far."
 } else {
   "It fits {@fitting} of your {session.clues.size.with_noun("clue", "clues")}."
 }

@@ -11,7 +11,7 @@ test "the right recipe solves the machine" {
   pick(tab, ["Sort down"])
   expect tab.texts(css(".advice")) == ["It fits 1 of your 2 clues."]
   pick(tab, ["Subtract reverse"])
-  expect tab.texts(css(".advice")) == ["It fits 2 of your 2 clues."]
+  expect tab.texts(css(".advice")) == ["It fits every clue so far."]
   expect tab.count(css(".solved")) == 0
 
   tab.click("Guess this recipe")
@@ -60,4 +60,23 @@ test "giving up asks first, then shows the recipe and forfeits the stars" {
   expect tab.texts(css(".step b")) == ["Sort down", "Subtract reverse"]
   tab.click("Guess this recipe")
   expect tab.count(css(".solved")) == 1 and tab.count(css(".earned")) == 0
+}
+
+test "a recipe that fits every clue can still be wrong, and a peek shows where" {
+  // This machine takes digit gaps and nudges them. Rotating first changes no number's fate.
+  tab = open_tab("/?level=gentle&no=14")
+  feed(tab, "1234")
+  pick(tab, ["Nudge digits", "Sort down", "Subtract start"])
+  expect tab.texts(css(".turns")) == ["5"] and tab.texts(css(".fit")) == ["3 turns"]
+
+  pick(tab, ["Clear", "Rotate", "Digit gaps", "Nudge digits"])
+  expect tab.texts(css(".advice")) == ["It fits every clue so far."]
+  tab.click("Guess this recipe")
+  expect tab.count(css(".solved")) == 0
+  expect tab.has_text(css(".report"), "only a peek can show the difference, as at 6182.")
+
+  tab.click("Feed 6182")
+  tab.click("Peek at 6182")
+  expect tab.texts(css(".first-turn")) == ["→ 6875", "Peek"]
+  expect tab.texts(css(".fit")) == ["Gives 8756", "Fits"]
 }
