@@ -11,6 +11,9 @@ test "a link names a machine, whose loop is drawn in the order it runs" {
   cycle: List<Text> = ["0919", "7291", "3645", "1828", "5473", "7281", "4545"]
   expect tab.texts(css(".porthole .member")) == cycle
   expect tab.texts(css(".found .member")) == cycle
+
+  // The arrows point clockwise, so the second of the seven is 51.4° to the right of the top.
+  expect tab.attribute(css(".ring .member", text: cycle[1]), "transform") == "translate(70.4 -56.1)"
 }
 
 test "each level has its own number of gears and tiles" {
@@ -85,7 +88,7 @@ test "going Back while asked about giving up spoils neither machine" {
   tab.click("Gentle")
   tab.click("Give up")
   tab.back()
-  if tab.is_visible("Break them") { tab.click("Break them") }
+  expect not tab.is_visible("Break them")
   expect tab.texts(css(".works li")) == ["sealed", "sealed"]
   tab.forward()
   expect tab.texts(css(".works li")) == ["sealed", "sealed"]

@@ -1,6 +1,5 @@
 // Putting the player's recipe to the machine, and what comes of it.
 import widgets/dialog
-import ./address
 import ./digits { Number, number_count, show }
 import ./game { miss_cost }
 import ./miss { Miss }
@@ -30,7 +29,6 @@ action give_up() {
 
   detail =
     "You'll see the recipe and can still unfold the map, but this machine will earn no stars."
-  asked_of = address.name
   is_sure = await dialog.confirm(
     "Break the seals?",
     detail: detail,
@@ -38,8 +36,7 @@ action give_up() {
     decline: "Keep trying",
   )
 
-  // Back still works while the question is open, and may have brought up another machine.
-  if is_sure and address.name == asked_of { session.give_up() }
+  if is_sure { session.give_up() }
 }
 
 pub view Guessing(on.feed: Number) {

@@ -22,6 +22,18 @@ test "the slider counts the numbers that are home" {
   expect tab.count(css(".tide path")) == 2
 }
 
+test "after one turn, the drops stand on the 55 numbers that are left" {
+  tab = solved_tab()
+  tab.type("Turns taken", "1")
+  var dots = 0
+  for position in 1..=tab.count(css(".tide path")) {
+    path = tab.attribute(css(".tide path:nth-of-type({position})"), "d") else ""
+    dots += path.bytes.count(byte => byte == 'M')
+  }
+
+  expect dots == 55
+}
+
 test "the flow plays, pauses, and ends on the whole map again" {
   tab = solved_tab()
   tab.click("Let them flow")

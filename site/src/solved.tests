@@ -1,7 +1,19 @@
-import test_tabs { css, open_tab }
+import test_tabs { BrowserTab, css, open_tab }
 import ./player { feed, pick, solve_warm_up }
 
 with test_tabs
+
+// Counts the dots that the map draws in one loop's color.
+fn dots_of(tab: BrowserTab, color: Str) -> Int {
+  var dots = 0
+  for position in 1..=tab.count(css(".band")) {
+    band = "g.band:nth-of-type({position}).{color}"
+    if tab.count(css(band)) == 0 { continue }
+    dots += (tab.attribute(css("{band} .dots"), "d") else "").bytes.count(byte => byte == 'M')
+  }
+
+  dots
+}
 
 test "solving unfolds a map with a dot for every number" {
   tab = open_tab("/")
@@ -12,13 +24,7 @@ test "solving unfolds a map with a dot for every number" {
   expect tab.texts(css(".works li")) == ["Sort down", "Subtract reverse"]
   expect tab.texts(css(".home.loop-0")) == ["6174"] and tab.texts(css(".home.loop-1")) == ["0000"]
 
-  var dots = 0
-  for band in 1..=tab.count(css(".band")) {
-    path = tab.attribute(css("g.band:nth-of-type({band}) .dots"), "d") else ""
-    dots += path.bytes.count(byte => byte == 'M')
-  }
-
-  expect dots == 10_000
+  expect dots_of(tab, "loop-0") == 9990 and dots_of(tab, "loop-1") == 10
   tab.reload()
   expect tab.count(css(".basins")) == 1
   tab.click("Next machine")
@@ -38,6 +44,9 @@ test "the legend counts each basin, and keeps the letters that the player saw" {
     "1,500 numbers · not in your notebook",
     "6,004 numbers · not in your notebook",
   ]
+
+  expect [0, 1, 2, 3].map(index => dots_of(tab, "loop-{index}")) == [2486, 10, 1500, 6004]
+  expect (tab.attribute(css(".loop-2 .share"), "style") else "").contains("width: 15%")
 }
 
 test "a recipe that's written differently wins, and is shown beside the secret" {
