@@ -39,7 +39,8 @@ Proved, for every input:
   entered, and it has the first turn only if that was peeked at. The notebook also fills in a first
   turn that can be read off the loop, which is only tested.
 - **A game never has more than three peeks.** A peek costs 10 coins, a new number 1, and a wrong
-  guess 5. A number that was fed before, or a guess that was already ruled out, costs nothing.
+  guess 5. A number that was fed before, or a guess that was already ruled out, costs nothing. Which
+  numbers can be peeked at is only tested.
 - **A guess wins exactly when one turn of it agrees with the secret on all 10,000 numbers,** however
   it's written. After a wrong one, the number that the machine names is one that it gets wrong.
 - **No machine hides a recipe that sends everything to one place immediately,** and every secret can

@@ -37,7 +37,6 @@ pub fn journey(recipe: [Step], start: Number) -> Journey {
   var trail = List<Number>(), places = Map<Number, Size>(), number = start
   loop {
     invariant number == after(recipe, start, trail.size)
-    invariant every i in 0..trail.size { trail[i] == after(recipe, start, i) }
     invariant every i in 0..trail.size { places.get(trail[i]) == i }
     invariant every seen, place in places { place < trail.size and trail[place] == seen }
 

@@ -110,6 +110,11 @@ pub fn Game.clues(self, machine: Machine) -> List<Clue> {
       and settles(machine.secret, clue.number, clue.fate.cycle, clue.fate.turns)
   }
 
+  // A loop doesn't show where it was entered.
+  claim every clue in result {
+    every number in clue.fate.cycle { clue.fate.cycle[0] <= number }
+  }
+
   // A single turn shows if it's been paid for, and never otherwise.
   claim every clue in result {
     if @peeked.has(clue.number) {

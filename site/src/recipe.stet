@@ -11,11 +11,7 @@ pub fn turn(recipe: [Step], start: Number) -> Number {
   claim result == turned(recipe, start)
 
   var number = start
-  for done, step in recipe {
-    invariant number == turned(recipe[..done], start)
-
-    number = step.apply(number, start)
-  }
+  for step in recipe { number = step.apply(number, start) }
 
   number
 }
