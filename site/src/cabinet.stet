@@ -90,6 +90,8 @@ view Outcome(shown: Clue?) {
           " reaches loop {letter(@index)} in "
           <b>{clue.fate.turns.with_noun("turn", "turns")}</b>
         }
+      } else {
+        <span class="muted">"Waiting for a number"</span>
       }
     </p>
   </div>

@@ -1,7 +1,7 @@
 // Turns the atlas into SVG paths. Ten thousand elements would be slow, so each band is a few paths.
 import ./atlas { Atlas }
 import ./digits { Number }
-import ./geometry { Point }
+import ./geometry { Point, tau }
 
 // The way from a number to the next, as a cubic Bézier curve.
 pub data Curve { from: Point, leaving: Point, arriving: Point, to: Point }
@@ -45,7 +45,8 @@ pub fn bands(atlas: Atlas) -> List<Band> {
 // A line of no length, which a round cap makes into a dot.
 pub fn dot(point: Point) -> Text { "M{point.svg()}h0" }
 
-// A curve leaves and arrives heading for the middle of the disc.
+// A curve leaves and arrives heading for the middle of the disc. One with far to go bends round the
+// disc as well, since a straight line would cut across the loop.
 pub fn curve_from(atlas: Atlas, number: Number) -> Curve {
   course = atlas.flow.courses[number]
   (from, to) = (atlas.sites[number], atlas.sites[course.next])
@@ -55,10 +56,15 @@ pub fn curve_from(atlas: Atlas, number: Number) -> Curve {
   }
 
   halfway = (from.distance + to.distance) / 2.0
+  sweep = to.angle - from.angle
+
+  // Control points this far along the tangents make a circular arc.
+  arc = halfway * 4.0 / 3.0 * (sweep * tau / 4.0).tan()
+  bend = arc * min(sweep.abs() / 0.3, 1.0)
   Curve {
     from: from.point,
-    leaving: center.toward(from.angle, halfway),
-    arriving: center.toward(to.angle, halfway),
+    leaving: center.toward(from.angle, halfway).toward(from.angle + 0.25, bend),
+    arriving: center.toward(to.angle, halfway).toward(to.angle - 0.25, bend),
     to: to.point,
   }
 }

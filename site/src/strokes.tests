@@ -1,4 +1,4 @@
-import ./atlas { chart }
+import ./atlas { chart, core }
 import ./flow { survey }
 
 test "each number has one dot, and one line to its next unless it's in a loop" {
@@ -12,4 +12,13 @@ test "each number has one dot, and one line to its next unless it's in a loop" {
   curve = curve_from(atlas, 8765)
   expect curve.from == atlas.sites[8765].point and curve.to == atlas.sites[378].point
   expect lines.contains(curve.svg())
+}
+
+test "a line goes round a loop, and not through it" {
+  // Nearly all of this flow joins its loop at one number, from every side.
+  atlas = chart(survey([:sort_down, :halve]))
+  for number, course in atlas.flow.courses {
+    if course.turns < 2 { continue }
+    expect curve_from(atlas, number).at(0.5).distance_to(atlas.discs[course.home].center) > core
+  }
 }
