@@ -28,6 +28,7 @@ pub fn join(digits: Digits) -> Number {
 // How a number is always written, with its leading zeros.
 pub fn show(number: Number) -> Text {
   claim result.size == 4
+  claim every place, worth in [1000, 100, 10, 1] { Int(result[place]) == '0' + number / worth % 10 }
 
   (a, b, c, d) = split(number)
   "{a}{b}{c}{d}"

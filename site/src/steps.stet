@@ -25,6 +25,8 @@ pub Step is Json
 
 // `start` is the number that the turn began with, before any of its steps.
 pub fn Step.apply(self, number: Number, start: Number) -> Number {
+  claim keeps_its_word(self, number, start, result)
+
   (a, b, c, d) = split(number)
   backward = join((d, c, b, a))
   match self {
@@ -46,6 +48,47 @@ pub fn Step.apply(self, number: Number, start: Number) -> Number {
     :multiply_halves => number / 100 * (number % 100)
   }
 }
+
+// Each step's `meaning`, said again a digit at a time. It shares no helper with the code.
+spec fn keeps_its_word(step: Step, number: Int, start: Int, answer: Int) -> Bool {
+  (a, b, c, d) = written(number)
+  (w, x, y, z) = written(answer)
+  backward = 1000 * d + 100 * c + 10 * b + a
+  has_same_digits = every digit in 0..=9 {
+    [w, x, y, z].count(other => other == digit) == [a, b, c, d].count(other => other == digit)
+  }
+
+  match step {
+    :reverse => (w, x, y, z) == (d, c, b, a)
+    :rotate => (w, x, y, z) == (b, c, d, a)
+    :swap_halves => (w, x, y, z) == (c, d, a, b)
+    :sort_down => has_same_digits and w >= x >= y >= z
+    :sort_up => has_same_digits and w <= x <= y <= z
+    :flip => (w, x, y, z) == (9 - a, 9 - b, 9 - c, 9 - d)
+    :nudge => (w, x, y, z) == (nudged(a), nudged(b), nudged(c), nudged(d))
+    :gaps => (w, x, y, z) == (distance(a, b), distance(b, c), distance(c, d), distance(d, a))
+    :add_reverse => ends_alike(answer, number + backward)
+    :take_reverse => ends_alike(answer, number - backward)
+    :add_start => ends_alike(answer, number + start)
+    :take_start => ends_alike(answer, number - start)
+    :add_digits => ends_alike(answer, number + a + b + c + d)
+    :double => ends_alike(answer, number + number)
+    :halve => number == 2 * answer or number == 2 * answer + 1
+    :multiply_halves => answer == (10 * a + b) * (10 * c + d)
+  }
+}
+
+spec fn written(number: Int) -> (Int, Int, Int, Int) {
+  (number / 1000, number / 100 % 10, number / 10 % 10, number % 10)
+}
+
+spec fn nudged(digit: Int) -> Int {
+  if digit == 9 { 0 } else { digit + 1 }
+}
+
+spec fn distance(one: Int, other: Int) -> Int { max(one, other) - min(one, other) }
+
+spec fn ends_alike(one: Int, other: Int) -> Bool { (one - other) % 10_000 == 0 }
 
 fn reversed(digits: Digits) -> Digits { (digits.3, digits.2, digits.1, digits.0) }
 
