@@ -1,14 +1,33 @@
 // What a player knows about one number, and whether a recipe of theirs accounts for it.
 import ./digits { Number }
-import ./fate { Fate, fate_of }
-import ./recipe { turn }
+import ./fate { Fate, fate_of, has_one_fate, is_fate, is_loop }
+import ./recipe { turn, turned }
 import ./steps { Step }
 
 // `peeked` is the result of the number's first turn, if the player has paid to see it.
 pub data Clue { key number: Number, fate: Fate, peeked: Number? }
 
+// Whether a machine with this recipe could have given the clue.
+pub spec fn is_true_of(clue: Clue, recipe: [Step]) -> Bool {
+  is_fate(recipe, clue.number, clue.fate.cycle, clue.fate.turns)
+    and (clue.peeked is none or clue.peeked == turned(recipe, clue.number))
+}
+
+// A number that's in its loop turns into the next one there. One that takes a single turn to reach
+// a loop of one must turn into that.
+pub spec fn shows_first_turn(clue: Clue) -> Bool {
+  clue.peeked is not none
+    or clue.fate.cycle.has(clue.number)
+    or (clue.fate.turns == 1 and clue.fate.cycle.size == 1)
+}
+
 // The number's first turn, if it was peeked at or can be read off the loop.
 pub fn Clue.first_turn(self) -> Number? {
+  claim (result is not none) == shows_first_turn(self)
+  claim every recipe: List<Step> {
+    if is_true_of(self, recipe) and result is some(next) { next == turned(recipe, @number) }
+  }
+
   if @peeked is some(next) { return next }
   if @fate.turns == 1 and @fate.cycle.size == 1 { return @fate.cycle[0] }
   turn_within(@fate.cycle, @number)
@@ -16,6 +35,11 @@ pub fn Clue.first_turn(self) -> Number? {
 
 // What follows a number in a loop, or none if it isn't in that loop.
 pub fn turn_within(cycle: [Number], number: Number) -> Number? {
+  claim (result is not none) == cycle.has(number)
+  claim every recipe: List<Step> {
+    if is_loop(recipe, cycle) and result is some(next) { next == turned(recipe, number) }
+  }
+
   at = try cycle.find(number)
   cycle[(at + 1) % cycle.size]
 }
@@ -24,7 +48,21 @@ pub fn turn_within(cycle: [Number], number: Number) -> Number? {
 pub type Fit = fits | other_loop | other_count(Size) | other_turn(Number)
 
 pub fn Clue.compare(self, recipe: [Step]) -> Fit {
+  claim (result == :fits) == is_true_of(self, recipe)
+  claim (result == :other_loop) == (fate_of(recipe, @number).cycle != @fate.cycle)
+  claim if result is :other_count(turns) {
+    turns != @fate.turns and is_fate(recipe, @number, @fate.cycle, turns)
+  }
+
+  claim if result is :other_turn(next) {
+    next == turned(recipe, @number) and @peeked is some(seen) and seen != next
+  }
+
   fate = fate_of(recipe, @number)
+  prove if is_true_of(self, recipe) { fate == @fate } by {
+    has_one_fate(recipe, @number, fate, @fate)
+  }
+
   next = turn(recipe, @number)
   if fate.cycle != @fate.cycle { return :other_loop }
   if fate.turns != @fate.turns { return :other_count(fate.turns) }
@@ -34,6 +72,11 @@ pub fn Clue.compare(self, recipe: [Step]) -> Fit {
 
 // The loops that these clues have led to, in the order they were found.
 pub fn loops_found(clues: [Clue]) -> List<List<Number>> {
+  claim every clue in clues { result.count(cycle => cycle == clue.fate.cycle) == 1 }
+  claim every cycle in result {
+    any clue in clues { clue.fate.cycle == cycle }
+  }
+
   var found = List<List<Number>>()
   for clue in clues {
     if not found.has(clue.fate.cycle) { found.push(clue.fate.cycle) }
@@ -44,6 +87,16 @@ pub fn loops_found(clues: [Clue]) -> List<List<Number>> {
 
 // What one turn of the machine is known to do to a number, which needn't have been fed itself.
 pub fn known_turn(clues: [Clue], number: Number) -> Number? {
+  claim (result is not none) == any clue in clues {
+    clue.fate.cycle.has(number) or (clue.number == number and shows_first_turn(clue))
+  }
+
+  claim every recipe: List<Step> {
+    if clues.all(clue => is_true_of(clue, recipe)) and result is some(next) {
+      next == turned(recipe, number)
+    }
+  }
+
   for clue in clues {
     if turn_within(clue.fate.cycle, number) is some(next) { return next }
     if clue.number == number and clue.first_turn() is some(next) { return next }

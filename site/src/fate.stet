@@ -3,6 +3,8 @@ import ./digits { Number }
 import ./recipe { turn, turned }
 import ./steps { Step }
 
+part proofs/fate
+
 // All that feeding a number reveals. A loop is always written from its smallest number, so it
 // doesn't give away where it was entered.
 pub data Fate { cycle: List<Number>, turns: Size }
@@ -33,16 +35,19 @@ pub fn journey(recipe: [Step], start: Number) -> Journey {
   claim every i in 0..result.trail.size { result.trail[i] == after(recipe, start, i) }
   claim has_no_repeats(result.trail)
   claim is_loop(recipe, result.trail[result.turns..])
+  claim terminates
 
   var trail = List<Number>(), places = Map<Number, Size>(), number = start
   loop {
     invariant number == after(recipe, start, trail.size)
     invariant every i in 0..trail.size { places.get(trail[i]) == i }
     invariant every seen, place in places { place < trail.size and trail[place] == seen }
+    decreases 10_000 - trail.size
 
     if places.get(number) is some(turns) { return Journey { trail, turns } }
     places[number] = trail.size
     trail.push(number)
+    proof pigeonhole_in_range(trail, seen => seen, 0, 10_000)
     number = turn(recipe, number)
   }
 }
@@ -55,10 +60,21 @@ pub spec fn settles(recipe: [Step], start: Number, cycle: [Number], turns: Int) 
     and every sooner in 0..turns { not cycle.has(after(recipe, start, sooner)) }
 }
 
+// The loop is written once round, from its smallest number. That leaves no room to hint at anything
+// else, as `has_one_fate` shows.
+pub spec fn is_fate(recipe: [Step], start: Number, cycle: [Number], turns: Int) -> Bool {
+  turns >= 0
+    and settles(recipe, start, cycle, turns)
+    and has_no_repeats(cycle)
+    and every number in cycle { cycle[0] <= number }
+}
+
 pub fn fate_of(recipe: [Step], start: Number) -> Fate {
   claim settles(recipe, start, result.cycle, result.turns)
   claim has_no_repeats(result.cycle)
   claim every number in result.cycle { result.cycle[0] <= number }
+  claim terminates
+  claim never panics
 
   Journey { trail, turns } = journey(recipe, start)
   Fate { cycle: from_smallest(trail[turns..]), turns }

@@ -1,0 +1,75 @@
+part of fate
+
+// A number has just one fate, so a clue can't carry anything besides its loop and its count.
+pub proof fn has_one_fate(recipe: [Step], start: Number, one: Fate, other: Fate) {
+  require is_fate(recipe, start, one.cycle, one.turns)
+  require is_fate(recipe, start, other.cycle, other.turns)
+
+  claim one == other
+
+  // The number is in both loops by the later of the two counts, so they have the same members.
+  later = max(one.turns, other.turns)
+  stays_in_loop(recipe, start, one.cycle, one.turns, later)
+  stays_in_loop(recipe, start, other.cycle, other.turns, later)
+  shares_all(recipe, one.cycle, other.cycle, after(recipe, start, later))
+  shares_all(recipe, other.cycle, one.cycle, after(recipe, start, later))
+  prove one.turns == other.turns
+  prove one.cycle[0] == other.cycle[0]
+  run_together(recipe, one.cycle, other.cycle, min(one.cycle.size, other.cycle.size))
+  prove one.cycle.size == other.cycle.size
+}
+
+pub proof fn turns_within_loop(recipe: [Step], cycle: [Number], number: Number) {
+  require is_loop(recipe, cycle), cycle.has(number)
+
+  claim cycle.has(turned(recipe, number))
+
+  if cycle.find(number) is some(at) {
+    prove turned(recipe, number) == cycle[if at + 1 == cycle.size { 0 } else { at + 1 }]
+  }
+}
+
+proof fn stays_in_loop(recipe: [Step], start: Number, cycle: [Number], from: Int, to: Int) {
+  require is_loop(recipe, cycle), 0 <= from <= to, cycle.has(after(recipe, start, from))
+
+  claim cycle.has(after(recipe, start, to))
+
+  if from < to {
+    stays_in_loop(recipe, start, cycle, from, to - 1)
+    turns_within_loop(recipe, cycle, after(recipe, start, to - 1))
+  }
+}
+
+// Follows one loop from a shared number to its end, and then round from its start.
+proof fn shares_all(recipe: [Step], one: [Number], other: [Number], shared: Number) {
+  require is_loop(recipe, one), is_loop(recipe, other), one.has(shared), other.has(shared)
+
+  claim every number in one { other.has(number) }
+
+  if one.find(shared) is some(at) {
+    shares_rest(recipe, one, other, at)
+    turns_within_loop(recipe, other, one[one.size - 1])
+    shares_rest(recipe, one, other, 0)
+  }
+}
+
+proof fn shares_rest(recipe: [Step], one: [Number], other: [Number], from: Int) {
+  require is_loop(recipe, one), is_loop(recipe, other), 0 <= from < one.size, other.has(one[from])
+
+  claim every i in from..one.size { other.has(one[i]) }
+  decreases one.size - from
+
+  if from + 1 < one.size {
+    turns_within_loop(recipe, other, one[from])
+    shares_rest(recipe, one, other, from + 1)
+  }
+}
+
+proof fn run_together(recipe: [Step], one: [Number], other: [Number], count: Int) {
+  require is_loop(recipe, one), is_loop(recipe, other), one[0] == other[0]
+  require 1 <= count <= min(one.size, other.size)
+
+  claim every i in 0..count { one[i] == other[i] }
+
+  if count > 1 { run_together(recipe, one, other, count - 1) }
+}
