@@ -19,7 +19,24 @@ pub proof fn has_one_fate(recipe: [Step], start: Number, one: Fate, other: Fate)
   prove one.cycle.size == other.cycle.size
 }
 
-pub proof fn turns_within_loop(recipe: [Step], cycle: [Number], number: Number) {
+// A number outside its loop takes one turn more than the number that it turns into.
+pub proof fn fate_follows_turn(recipe: [Step], start: Number, cycle: [Number], turns: Int) {
+  require turns > 0
+
+  claim is_fate(recipe, start, cycle, turns)
+    == (not cycle.has(start) and is_fate(recipe, turned(recipe, start), cycle, turns - 1))
+
+  prove after(recipe, start, 0) == start
+  prove every taken in 0..turns {
+    after(recipe, turned(recipe, start), taken) == after(recipe, start, taken + 1)
+  }
+
+  prove every taken in 1..=turns {
+    after(recipe, start, taken) == after(recipe, turned(recipe, start), taken - 1)
+  }
+}
+
+proof fn turns_within_loop(recipe: [Step], cycle: [Number], number: Number) {
   require is_loop(recipe, cycle), cycle.has(number)
 
   claim cycle.has(turned(recipe, number))
