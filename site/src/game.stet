@@ -1,9 +1,10 @@
 // One player's attempt at one machine: what they've asked, what it cost, and how it ended.
 import json { Json }
-import ./clue { Clue }
+import ./clue { Clue, is_true_of, shows_first_turn }
 import ./digits { Number }
-import ./fate { fate_of, settles }
+import ./fate { fate_of }
 import ./machine { Machine }
+import ./miss { Miss, examine, is_true_report }
 import ./recipe { Recipe, are_same, collapses, turn, turned }
 import ./steps { Step }
 
@@ -26,18 +27,42 @@ pub type Game {
 
 pub Game is Json
 
-pub fn Game.new() -> Game { Game {} }
+// The claims use these two, so that they don't lean on the code's own tests.
+pub spec fn agree(one: [Step], other: [Step]) -> Bool {
+  every number in 0..10_000 { turned(one, number) == turned(other, number) }
+}
+
+pub spec fn is_constant(recipe: [Step]) -> Bool {
+  every number in 0..10_000 { turned(recipe, number) == turned(recipe, 0) }
+}
+
+pub fn Game.new() -> Game {
+  claim result.spent() == 0 and result.answer is none and not result.has_given_up
+
+  Game {}
+}
 
 pub fn Game.is_solved(self) -> Bool { @answer is not none }
 
-pub fn Game.peeks_left(self) -> Int { most_peeks - @peeked.size }
+pub fn Game.peeks_left(self) -> Int {
+  claim result == 3 - @peeked.size
+
+  most_peeks - @peeked.size
+}
 
 pub fn Game.spent(self) -> Int {
+  claim result == @fed.size + 10 * @peeked.size + 5 * @misses.size
+
   @fed.size * feed_cost + @peeked.size * peek_cost + @misses.size * miss_cost
 }
 
 // Three stars within par, two within twice that, and one for getting there at all.
 pub fn Game.stars(self, par: Int) -> Int {
+  claim 0 <= result <= 3
+  claim (result >= 1) == not @has_given_up
+  claim (result >= 2) == (not @has_given_up and @spent() <= 2 * par)
+  claim (result == 3) == (not @has_given_up and @spent() <= par)
+
   if @has_given_up { return 0 }
   if @spent() <= par { 3 } else if @spent() <= 2 * par { 2 } else { 1 }
 }
@@ -54,6 +79,13 @@ pub fn Game.feed(edit self, number: Number) {
 
 // A peek is at a number that's been fed, and is never wasted on a turn that's already known.
 pub fn Game.can_peek(self, clue: Clue) -> Bool {
+  claim result
+    == (@answer is none
+      and @peeked.size < 3
+      and @fed.has(clue.number)
+      and not @peeked.has(clue.number)
+      and not shows_first_turn(clue))
+
   not @is_solved()
     and @peeks_left() > 0
     and @fed.has(clue.number)
@@ -75,19 +107,20 @@ pub fn Game.peek(edit self, clue: Clue) {
 
 // Whether a recipe does the same as one that's already been found wrong.
 pub fn Game.has_ruled_out(self, recipe: [Step]) -> Bool {
+  claim result == any miss in @misses { agree(miss, recipe) }
+
   @misses.any(miss => are_same(miss, recipe))
 }
 
 // A wrong guess is paid for once. One that collapses is discarded, and costs nothing.
 pub fn Game.guess(edit self, machine: Machine, recipe: [Step]) {
-  spec is_right = every number in 0..10_000 {
-    turned(recipe, number) == turned(machine.secret, number)
-  }
-
+  spec is_right = agree(recipe, machine.secret)
+  spec is_repeat = any miss in old @misses { agree(miss, recipe) }
+  spec is_free = is_right or old @is_solved() or is_constant(recipe) or is_repeat
   claim @is_solved() == (old @is_solved() or is_right)
   claim identical(self, Game { ..old self, misses: @misses, answer: @answer })
-  claim if old @is_solved() { identical(self, old self) }
-  spec is_free = is_right or old @is_solved() or collapses(recipe) or old @has_ruled_out(recipe)
+  claim if old @is_solved() { identical(self, old self) } else if is_right { @answer == recipe }
+  claim if is_free { @misses == old @misses } else { @misses == old @misses + [recipe] }
   claim @spent() == old @spent() + (if is_free { 0 } else { 5 })
 
   if @is_solved() or collapses(recipe) { return }
@@ -99,21 +132,16 @@ pub fn Game.guess(edit self, machine: Machine, recipe: [Step]) {
 }
 
 pub fn Game.give_up(edit self) {
+  claim @has_given_up == (old @has_given_up or not old @is_solved())
+  claim identical(self, Game { ..old self, has_given_up: @has_given_up })
+
   if not @is_solved() { @has_given_up = true }
 }
 
-// The views learn about the secret only through this, `revealed` and the report on a miss.
+// The views learn about the secret only through this, `last_miss` and `revealed`.
 pub fn Game.clues(self, machine: Machine) -> List<Clue> {
   claim result.size == @fed.size
-  claim every i, clue in result {
-    clue.number == @fed[i]
-      and settles(machine.secret, clue.number, clue.fate.cycle, clue.fate.turns)
-  }
-
-  // A loop doesn't show where it was entered.
-  claim every clue in result {
-    every number in clue.fate.cycle { clue.fate.cycle[0] <= number }
-  }
+  claim every i, clue in result { clue.number == @fed[i] and is_true_of(clue, machine.secret) }
 
   // A single turn shows if it's been paid for, and never otherwise.
   claim every clue in result {
@@ -133,8 +161,23 @@ pub fn Game.clues(self, machine: Machine) -> List<Clue> {
   clues
 }
 
+// The report on the latest wrong guess.
+pub fn Game.last_miss(self, machine: Machine) -> Miss? {
+  claim match @misses.last() {
+    none => result is none
+    some(guess) => if result is some(miss) {
+      is_true_report(machine.secret, guess, miss)
+    } else {
+      agree(guess, machine.secret)
+    }
+  }
+
+  examine(machine.secret, try @misses.last())
+}
+
 pub fn Game.revealed(self, machine: Machine) -> Recipe? {
   claim (result is none) == (@answer is none and not @has_given_up)
+  claim if result is some(recipe) { recipe == machine.secret }
 
   if @is_solved() or @has_given_up { machine.secret } else { none }
 }

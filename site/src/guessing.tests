@@ -33,6 +33,26 @@ test "a wrong guess is paid for once, and gives a number to try" {
   expect tab.texts(css(".spent")) == ["6 spent"] and not tab.is_visible("Feed 5864")
 }
 
+test "the report is about the latest wrong guess" {
+  // The counts and the numbers come from a separate program in Python.
+  tab = open_tab("/")
+  pick(tab, ["Subtract reverse", "Guess this recipe"])
+  expect tab.texts(css(".report p")) == [report("715", "5864")]
+  pick(tab, ["Clear", "Sort down", "Add reverse", "Guess this recipe"])
+  expect tab.texts(css(".report p")) == [report("1", "6180")]
+
+  // Building the first one again isn't guessing it again.
+  pick(tab, ["Clear", "Subtract reverse"])
+  tab.reload()
+  expect tab.is_disabled("Guess this recipe") and tab.texts(css(".spent")) == ["10 spent"]
+  expect tab.texts(css(".report p")) == [report("1", "6180")]
+}
+
+fn report(count: Str, lead: Str) -> Text {
+  "Your last guess was wrong. One turn of it agrees with the machine on {count} of the 10,000 "
+    + "numbers. They part ways at {lead}."
+}
+
 test "a recipe that collapses can't be guessed" {
   tab = open_tab("/")
   pick(tab, ["Subtract start"])

@@ -1,4 +1,5 @@
 // What the machine says about a wrong guess, so that a player whose clues all fit isn't left stuck.
+import ./clue { Clue, shows_first_turn }
 import ./digits { Number, number_count }
 import ./fate { Fate, fate_follows_turn, fate_of, has_one_fate, is_fate }
 import ./recipe { turn, turned }
@@ -29,6 +30,11 @@ pub fn examine(secret: [Step], guess: [Step]) -> Miss? {
   claim (result is none)
     == every number in 0..10_000 { turned(guess, number) == turned(secret, number) }
   claim if result is some(miss) { is_true_report(secret, guess, miss) }
+
+  // Nobody is told to peek at a number whose first turn the notebook fills in, which offers no peek.
+  claim if result is some(miss) and miss.needs_peek {
+    not shows_first_turn(Clue { number: miss.lead, fate: fate_of(secret, miss.lead), peeked: none })
+  }
 
   var wrong = List<Number>()
   for number in 0..number_count {

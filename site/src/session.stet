@@ -6,7 +6,6 @@ import ./clue { Clue, loops_found }
 import ./digits { Number }
 import ./game { Game }
 import ./machine { invent }
-import ./miss { examine }
 import ./recipe { Recipe }
 import ./steps { Step }
 
@@ -27,12 +26,7 @@ pub live tray = @machine.tray
 pub live clues = @game.clues(@machine)
 pub live loops = loops_found(@clues)
 pub live revealed = @game.revealed(@machine)
-
-pub live last_miss = if @game.misses.last() is some(guess) {
-  examine(@machine.secret, guess)
-} else {
-  none
-}
+pub live last_miss = @game.last_miss(@machine)
 
 // The position of a clue's loop among those that have been found.
 pub fn loop_index(clue: Clue) -> Size { @loops.find(clue.fate.cycle) else @loops.size }
