@@ -16,12 +16,36 @@ test "a link names a machine, whose loop is drawn in the order it runs" {
   expect tab.attribute(css(".ring .member", text: cycle[1]), "transform") == "translate(70.4 -56.1)"
 }
 
-test "each level has its own number of gears and tiles" {
+test "each level has its own number of gears and tiles, and its own par" {
   tab = open_tab("/")
-  for (level, gears, tiles) in [("Gentle", 2, 6), ("Tricky", 3, 8), ("Fiendish", 4, 10)] {
+  for (level, gears, tiles, par) in [
+    ("Gentle", 2, 6, 15), ("Tricky", 3, 8, 25), ("Fiendish", 4, 10, 40), ("Warm-up", 2, 4, 10),
+  ] {
     tab.click(level)
     expect tab.count(css(".gear")) == gears and tab.count(css(".tile")) == tiles
+    expect tab.is_visible("The secret recipe has {gears} steps")
+    expect tab.is_visible("Pick {gears} of the steps above, in the order they run.")
+    expect tab.texts(css(".par")) == ["par {par}"]
   }
+}
+
+test "the page deals the same machine as golden/machines.txt, with its tiles in the usual order" {
+  tab = open_tab("/?level=fiendish&no=9999")
+  expect tab.texts(css(".tile span")) == [
+    "Reverse", "Swap halves", "Sort up", "Take from 9999", "Add reverse", "Subtract reverse",
+    "Subtract start", "Add digit sum", "Double", "Halve",
+  ]
+
+  pick(tab, ["Give up", "Break them"])
+  expect tab.texts(css(".works li")) == ["Double", "Take from 9999", "Sort up", "Swap halves"]
+}
+
+test "the serial numbers wrap round, in both directions" {
+  tab = open_tab("/?level=gentle&no=1")
+  tab.click("Previous machine")
+  expect tab.address() == "/?level=gentle&no=9999"
+  tab.click("Following machine")
+  expect tab.address() == "/?level=gentle&no=1"
 }
 
 test "each machine keeps its own game, and each level its place" {

@@ -48,3 +48,21 @@ test "a serial number keeps its machine" {
   expect invent(:tricky, 1).secret == [:halve, :rotate, :add_reverse]
   expect invent(:fiendish, 2).secret == [:multiply_halves, :double, :take_reverse, :add_reverse]
 }
+
+// Each line is "level serial: secret | spare tiles", as the page first dealt them. Never remake it.
+const dealt: Str = embed "golden/machines.txt"
+
+test "a serial number keeps its secret and its spare tiles" {
+  set_time_limit(120s)
+  expect dealt.lines().size == 95
+  for line in dealt.lines() {
+    words = line.cut(':').0.words().list()
+    level = Level.from_name(words[0]) else panic("that isn't a level")
+    serial = Serial.of(words[1].to_int() else 0) else panic("that isn't a serial number")
+    machine = invent(level, serial)
+    spares = machine.tray.filter(step => not machine.secret.has(step))
+    expect "{level.name} {serial}: {names(machine.secret)} | {names(spares)}" == line
+  }
+}
+
+fn names(steps: [Step]) -> Text { steps.map(step => step.name).join(" ") }
