@@ -16,6 +16,12 @@ pub fn survey(recipe: [Step]) -> Flow {
     is_true_course(recipe, result.cycles, number, result.courses[number])
   }
 
+  // Each loop is listed once, and none is listed that no number reaches.
+  claim result.cycles.all_distinct(cycle => cycle)
+  claim every home in 0..result.cycles.size {
+    any course in result.courses { course.home == home }
+  }
+
   var cycles = List<List<Number>>(), courses = List<Course>()
   for number in 0..number_count {
     fate = fate_of(recipe, number)
@@ -36,13 +42,20 @@ spec fn is_true_course(
   course.next == turned(recipe, number)
     and course.home < cycles.size
     and settles(recipe, number, cycles[course.home], course.turns)
+    and cycles[course.home] == fate_of(recipe, number).cycle
+    and course.turns == fate_of(recipe, number).turns
 }
 
 // How many numbers end up in this loop, counting its own.
 pub fn Flow.basin_size(self, home: Size) -> Int { @courses.count(course => course.home == home) }
 
 // The most turns that any number takes to settle.
-pub fn Flow.longest(self) -> Int { @courses.map(course => course.turns).max() else 0 }
+pub fn Flow.longest(self) -> Int {
+  claim every course in @courses { course.turns <= result }
+  claim @courses.is_empty() or any course in @courses { course.turns == result }
+
+  @courses.map(course => course.turns).max() else 0
+}
 
 // How many numbers are in their loops after this many turns.
 pub fn Flow.settled_within(self, turns: Int) -> Int {

@@ -33,9 +33,24 @@ pub type Machine { pub readonly secret: Recipe, pub readonly tray: List<Step> }
   claim every step in @secret {
     @tray.has(step) and @secret.count(other => other == step) == 1
   }
+  // The tray is in the order of the table of steps, so its order says nothing about the secret.
+  claim is_in_order(@tray)
+
+spec fn is_in_order(tray: [Step]) -> Bool {
+  every later in 0..tray.size {
+    every earlier in 0..later { Int(tray[earlier]) < Int(tray[later]) }
+  }
+}
 
 // Returns none for a recipe that has to be discarded.
 pub fn Machine.of(secret: [Step], tray: [Step]) -> Machine? {
+  proved require is_in_order(tray)
+
+  spec is_varied = any number in 0..10_000 { turned(secret, number) != turned(secret, 0) }
+  spec can_be_built = secret.all_distinct(step => step) and every step in secret { tray.has(step) }
+  claim (result is not none) == (is_varied and can_be_built)
+  claim if result is some(machine) { machine.secret == secret and machine.tray == tray }
+
   if collapses(secret) { return none }
   if not secret.all(step => tray.has(step) and secret.count(other => other == step) == 1) {
     return none
@@ -45,6 +60,9 @@ pub fn Machine.of(secret: [Step], tray: [Step]) -> Machine? {
 }
 
 pub fn invent(level: Level, serial: Serial) -> Machine {
+  claim if level is :tricky | :fiendish { makes_good_puzzle(result.secret) }
+  claim result.secret.size == level.step_count
+
   var rng = random.stream(serial, Int(level))
   secret = match level {
     :warm_up => kaprekar
@@ -61,13 +79,35 @@ pub fn invent(level: Level, serial: Serial) -> Machine {
 
 // About one recipe in ten makes a good puzzle, so this soon ends.
 fn draw_secret(step_count: Size, edit rng: random.Rng) -> Recipe {
+  claim makes_good_puzzle(result)
+
   loop {
     secret = rng.sample(Step.all, step_count)
     if is_good_puzzle(secret) { return secret }
   }
 }
 
+// What README.md promises of a machine, with its figures written out.
+spec fn makes_good_puzzle(secret: [Step]) -> Bool {
+  flow = survey(secret)
+  (any number in 0..10_000 { turned(secret, number) != turned(secret, 0) })
+    and (every step in secret { matters(secret, step) })
+    and flow.cycles.size <= 8
+    and (every cycle in flow.cycles { cycle.size <= 9 })
+    and (any course in flow.courses { course.turns >= 3 })
+    and (every course in flow.courses { course.turns <= 40 })
+    and flow.courses.count(course => flow.cycles[course.home] != [0]) >= 1000
+}
+
+spec fn matters(secret: [Step], left_out: Step) -> Bool {
+  rest = secret.filter(step => step != left_out)
+  any number in 0..10_000 { turned(secret, number) != turned(rest, number) }
+}
+
 fn is_good_puzzle(secret: [Step]) -> Bool {
+  // Passing over a good one would matter too, since an old link would then meet another machine.
+  claim result == makes_good_puzzle(secret)
+
   not collapses(secret)
     and passes_quick_look(secret)
     and needs_every_step(secret)

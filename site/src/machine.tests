@@ -12,7 +12,7 @@ test "a recipe that the tray can't build is discarded" {
 }
 
 test "poor puzzles are passed over" {
-  expect is_good_puzzle([:take_reverse, :sort_up])
+  expect is_good_puzzle(kaprekar) and is_good_puzzle([:take_reverse, :sort_up])
   expect not is_good_puzzle([:reverse, :sort_up, :take_reverse])  // The sort undoes the reverse.
   expect not is_good_puzzle([:rotate, :nudge])  // Every number is in a loop already.
   expect not is_good_puzzle([:flip, :add_start])  // Everything goes straight to 9999.

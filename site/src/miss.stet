@@ -31,7 +31,8 @@ pub fn examine(secret: [Step], guess: [Step]) -> Miss? {
     == every number in 0..10_000 { turned(guess, number) == turned(secret, number) }
   claim if result is some(miss) { is_true_report(secret, guess, miss) }
 
-  // Nobody is told to peek at a number whose first turn the notebook fills in, which offers no peek.
+  // Nobody is told to peek at a number whose first turn the notebook fills in, which offers no
+  // peek.
   claim if result is some(miss) and miss.needs_peek {
     not shows_first_turn(Clue { number: miss.lead, fate: fate_of(secret, miss.lead), peeked: none })
   }
