@@ -10,6 +10,9 @@ import ./workshop { Workshop }
 // The built site can be served from any folder.
 const config = site.Config { base: "./" }
 
+// The seals are broken only after the player has said yes.
+claim before session.give_up() { dialog.confirm returned true }
+
 view Page() {
   <div class="page">
     <Masthead/>

@@ -12,7 +12,7 @@ test "6174 is at the middle of its disc, and everything but the ten repdigits dr
 }
 
 test "every number has its own place in its loop's disc, and each turn takes it inward" {
-  atlas = chart(survey(invent(Level.all[each(0..4)], each(1, 2, 3)).secret))
+  atlas = chart(survey(invent(Level.all[each(0..4)], each(1, 2, 3)).secret()))
   expect Set.of(atlas.sites.map(site => "{site.point.x} {site.point.y}")).size == 10_000
   for number, site in atlas.sites {
     course = atlas.flow.courses[number]

@@ -114,7 +114,7 @@ pub fn Game.has_ruled_out(self, recipe: [Step]) -> Bool {
 
 // A wrong guess is paid for once. One that collapses is discarded, and costs nothing.
 pub fn Game.guess(edit self, machine: Machine, recipe: [Step]) {
-  spec is_right = agree(recipe, machine.secret)
+  spec is_right = agree(recipe, machine.secret())
   spec is_repeat = any miss in old @misses { agree(miss, recipe) }
   spec is_free = is_right or old @is_solved() or is_constant(recipe) or is_repeat
   claim @is_solved() == (old @is_solved() or is_right)
@@ -124,7 +124,7 @@ pub fn Game.guess(edit self, machine: Machine, recipe: [Step]) {
   claim @spent() == old @spent() + (if is_free { 0 } else { 5 })
 
   if @is_solved() or collapses(recipe) { return }
-  if are_same(recipe, machine.secret) {
+  if are_same(recipe, machine.secret()) {
     @answer = recipe
   } else if not @has_ruled_out(recipe) {
     @misses.push(recipe)
@@ -141,12 +141,14 @@ pub fn Game.give_up(edit self) {
 // The views learn about the secret only through this, `last_miss` and `revealed`.
 pub fn Game.clues(self, machine: Machine) -> List<Clue> {
   claim result.size == @fed.size
-  claim every i, clue in result { clue.number == @fed[i] and is_true_of(clue, machine.secret) }
+  claim every i, clue in result {
+    clue.number == @fed[i] and is_true_of(clue, machine.secret())
+  }
 
   // A single turn shows if it's been paid for, and never otherwise.
   claim every clue in result {
     if @peeked.has(clue.number) {
-      clue.peeked == turned(machine.secret, clue.number)
+      clue.peeked == turned(machine.secret(), clue.number)
     } else {
       clue.peeked is none
     }
@@ -154,8 +156,8 @@ pub fn Game.clues(self, machine: Machine) -> List<Clue> {
 
   var clues = List<Clue>()
   for number in @fed {
-    peeked = if @peeked.has(number) { some(turn(machine.secret, number)) } else { none }
-    clues.push(Clue { number, fate: fate_of(machine.secret, number), peeked })
+    peeked = if @peeked.has(number) { some(turn(machine.secret(), number)) } else { none }
+    clues.push(Clue { number, fate: fate_of(machine.secret(), number), peeked })
   }
 
   clues
@@ -166,18 +168,18 @@ pub fn Game.last_miss(self, machine: Machine) -> Miss? {
   claim match @misses.last() {
     none => result is none
     some(guess) => if result is some(miss) {
-      is_true_report(machine.secret, guess, miss)
+      is_true_report(machine.secret(), guess, miss)
     } else {
-      agree(guess, machine.secret)
+      agree(guess, machine.secret())
     }
   }
 
-  examine(machine.secret, try @misses.last())
+  examine(machine.secret(), try @misses.last())
 }
 
 pub fn Game.revealed(self, machine: Machine) -> Recipe? {
   claim (result is none) == (@answer is none and not @has_given_up)
-  claim if result is some(recipe) { recipe == machine.secret }
+  claim if result is some(recipe) { recipe == machine.secret() }
 
-  if @is_solved() or @has_given_up { machine.secret } else { none }
+  if @is_solved() or @has_given_up { machine.secret() } else { none }
 }

@@ -88,5 +88,5 @@ test "no clue ever rules out the secret itself" (numbers: List<Number>) {
   var game = fed_with(numbers)
   unpeeked = game.clues(machine)
   for clue in unpeeked { game.peek(clue) }
-  for clue in game.clues(machine) { expect clue.compare(machine.secret) == :fits }
+  for clue in game.clues(machine) { expect clue.compare(machine.secret()) == :fits }
 }

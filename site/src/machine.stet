@@ -26,15 +26,18 @@ const fewest_turns = 3
 const most_turns = 40
 
 // The tray holds the steps that the player builds guesses from, each of which can be used once.
-pub type Machine { pub readonly secret: Recipe, pub readonly tray: List<Step> }
+pub type Machine { steps: Recipe, pub readonly tray: List<Step> }
   // A recipe that sends everything to one place immediately is never hidden in a machine.
-  claim any number in 0..10_000 { turned(@secret, number) != turned(@secret, 0) }
+  claim any number in 0..10_000 { turned(@steps, number) != turned(@steps, 0) }
   // The secret can always be built from the tray.
-  claim every step in @secret {
-    @tray.has(step) and @secret.count(other => other == step) == 1
+  claim every step in @steps {
+    @tray.has(step) and @steps.count(other => other == step) == 1
   }
   // The tray is in the order of the table of steps, so its order says nothing about the secret.
   claim is_in_order(@tray)
+
+// package.stet lets only game.stet call this.
+pub fn Machine.secret(self) -> read Recipe { @steps }
 
 spec fn is_in_order(tray: [Step]) -> Bool {
   every later in 0..tray.size {
@@ -49,24 +52,24 @@ pub fn Machine.of(secret: [Step], tray: [Step]) -> Machine? {
   spec is_varied = any number in 0..10_000 { turned(secret, number) != turned(secret, 0) }
   spec can_be_built = secret.all_distinct(step => step) and every step in secret { tray.has(step) }
   claim (result is not none) == (is_varied and can_be_built)
-  claim if result is some(machine) { machine.secret == secret and machine.tray == tray }
+  claim if result is some(machine) { machine.secret() == secret and machine.tray == tray }
 
   if collapses(secret) { return none }
   if not secret.all(step => tray.has(step) and secret.count(other => other == step) == 1) {
     return none
   }
 
-  Machine { secret, tray }
+  Machine { steps: secret, tray }
 }
 
 pub fn invent(level: Level, serial: Serial) -> Machine {
-  claim if level is :tricky | :fiendish { makes_good_puzzle(result.secret) }
-  claim result.secret.size == level.step_count
+  claim if level is :tricky | :fiendish { makes_good_puzzle(result.secret()) }
+  claim result.secret().size == level.step_count
 
   var rng = random.stream(serial, Int(level))
   secret = match level {
     :warm_up => kaprekar
-    :gentle => good_pairs[(serial - 1) % good_pairs.size]
+    :gentle => good_pairs()[(serial - 1) % good_pairs().size]
     else => draw_secret(level.step_count, edit rng)
   }
 

@@ -1,4 +1,4 @@
-test "the warm-up hides Kaprekar's recipe" { expect invent(:warm_up, 1).secret == kaprekar }
+test "the warm-up hides Kaprekar's recipe" { expect invent(:warm_up, 1).secret() == kaprekar }
 
 test "a recipe that sends everything to one place immediately is discarded" {
   expect Machine.of([:take_start], Step.all) is none
@@ -22,9 +22,9 @@ test "poor puzzles are passed over" {
 test "a machine is the size that its level promises, with loops that fit the page" {
   level = Level.all[each(0..Level.all.size)]
   machine = invent(level, each(1, 2, 3, 9999))
-  expect machine.secret.size == level.step_count and machine.tray.size == level.tray_size
+  expect machine.secret().size == level.step_count and machine.tray.size == level.tray_size
 
-  flow = survey(machine.secret)
+  flow = survey(machine.secret())
   expect flow.cycles.size <= 8 and flow.cycles.all(cycle => cycle.size <= 9)
   expect 3 <= flow.longest() <= 40
 }
@@ -35,7 +35,7 @@ test "the gentle machines are all the good two-step recipes but Kaprekar's, once
     for second in Step.all {
       pair: Recipe = [first, second]
       is_wanted = first != second and is_good_puzzle(pair) and not are_same(pair, kaprekar)
-      listed = good_pairs.count(other => are_same(other, pair))
+      listed = good_pairs().count(other => are_same(other, pair))
       expect listed == (if is_wanted { 1 } else { 0 })
     }
   }
@@ -43,10 +43,10 @@ test "the gentle machines are all the good two-step recipes but Kaprekar's, once
 
 // Links and saved games name a machine by its level and serial, so these must never change.
 test "a serial number keeps its machine" {
-  expect invent(:gentle, 1).secret == [:take_reverse, :rotate]
-  expect invent(:gentle, 26).secret == [:take_reverse, :rotate]
-  expect invent(:tricky, 1).secret == [:halve, :rotate, :add_reverse]
-  expect invent(:fiendish, 2).secret == [:multiply_halves, :double, :take_reverse, :add_reverse]
+  expect invent(:gentle, 1).secret() == [:take_reverse, :rotate]
+  expect invent(:gentle, 26).secret() == [:take_reverse, :rotate]
+  expect invent(:tricky, 1).secret() == [:halve, :rotate, :add_reverse]
+  expect invent(:fiendish, 2).secret() == [:multiply_halves, :double, :take_reverse, :add_reverse]
 }
 
 // Each line is "level serial: secret | spare tiles", as the page first dealt them. Never remake it.
@@ -60,8 +60,8 @@ test "a serial number keeps its secret and its spare tiles" {
     level = Level.from_name(words[0]) else panic("that isn't a level")
     serial = Serial.of(words[1].to_int() else 0) else panic("that isn't a serial number")
     machine = invent(level, serial)
-    spares = machine.tray.filter(step => not machine.secret.has(step))
-    expect "{level.name} {serial}: {names(machine.secret)} | {names(spares)}" == line
+    spares = machine.tray.filter(step => not machine.secret().has(step))
+    expect "{level.name} {serial}: {names(machine.secret())} | {names(spares)}" == line
   }
 }
 

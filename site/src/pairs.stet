@@ -2,7 +2,10 @@
 // are listed here and dealt in turn, and a test in machine.tests checks that none is missing.
 import ./recipe { Recipe }
 
-pub const good_pairs: List<Recipe> = [
+// This is a function so that package.stet can keep it from the views, as it can't a constant.
+pub fn good_pairs() -> [Recipe] { listed }
+
+const listed: List<Recipe> = [
   [:take_reverse, :rotate],
   [:sort_up, :take_reverse],
   [:gaps, :flip],

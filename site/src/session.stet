@@ -17,7 +17,8 @@ Progress is Json
 live saved = storage.slot("progress", Map<Text, Progress>())
 live progress = @saved.value.get(address.name) else Progress {}
 
-// The machine is private to this file, so a view can't show more of it than the game allows.
+// The machine is private to this file, and package.stet lets no other file make one. So a view
+// can't show more of it than the game allows.
 live machine = invent(address.level, address.serial)
 
 pub live game = @progress.game
@@ -47,8 +48,11 @@ pub fn guess() {
 
 // The secret is put on the bench, where the player can watch it work.
 pub fn give_up() {
-  change(it => it.game.give_up())
-  set_draft(@machine.secret)
+  current = @machine
+  change(it => {
+    it.game.give_up()
+    if it.game.revealed(current) is some(secret) { it.draft = secret }
+  })
 }
 
 pub fn set_draft(steps: [Step]) { change(it => it.draft = steps) }
