@@ -14,8 +14,23 @@ data Progress { game: Game = Game(), draft: Recipe = [] }
 Progress is Json
 
 // Each machine that's been touched has an entry, under its name.
-live saved = storage.slot("progress", Map<Text, Progress>())
+live saved = storage.slot("progress", Map<Text, Progress>(), from_text: read_entries)
 live progress = @saved.value.get(address.name) else Progress {}
+
+// `decode_saved` has the compiler go on checking that old games can be read.
+fn read_entries(text: Str) -> Map<Text, Progress>? {
+  json.decode_saved<Map<Text, Progress>>(text) catch _ { return salvage(text) }
+}
+
+// Reads each entry by itself, so that a damaged one doesn't take the others with it.
+fn salvage(text: Str) -> Map<Text, Progress>? {
+  var entries = Map<Text, Progress>()
+  for name, raw in try json.try_decode<Map<Text, json.RawJson>>(text) {
+    if json.try_decode<Progress>(raw.text()) is some(entry) { entries[name] = entry }
+  }
+
+  entries
+}
 
 // The machine is private to this file, and package.stet lets no other file make one. So a view
 // can't show more of it than the game allows.

@@ -1,4 +1,4 @@
-import test_tabs { BrowserTab, css, open_tab }
+import test_tabs { BrowserTab, css, open_blank_tab, open_tab }
 import ./player { pick }
 
 with test_tabs
@@ -41,4 +41,45 @@ test "two machines whose clues agree look just the same, until a peek" {
   for tab in [one, other] { tab.click("Peek at 1003") }
   expect all_that_shows(one) != all_that_shows(other)
   expect one.texts(css(".peeked")) == ["→ 0120"] and other.texts(css(".peeked")) == ["→ 0160"]
+}
+
+// Opens a machine with this text in storage, which an old version or a person could have written.
+fn open_saved(address: Str, text: Str) -> BrowserTab {
+  tab = open_blank_tab()
+  tab.store(:local, "progress", text)
+  tab.visit(address)
+  tab
+}
+
+const solved_gentle = `"gentle-1":{"game":{"fed":[1234],"answer":["take_reverse","rotate"]}}`
+
+test "a damaged game starts afresh, and the others are kept" {
+  damaged = each(
+    `{"game":{"fed":[1,1]}}`,
+    `{"game":{"fed":[10000]}}`,
+    `{"game":{"fed":[1,2,3,4],"peeked":[1,2,3,4]}}`,
+    `{"game":{"fed":[1],"misses":[["triple"]]}}`,
+    `7`,
+  )
+
+  text = "\{\"warm_up-1\":{damaged},{solved_gentle}}"
+  tab = open_saved("/?level=gentle&no=1", text)
+  expect tab.is_visible("You worked it out") and tab.texts(css(".spent")) == ["1 spent"]
+
+  tab.click("Warm-up")
+  expect tab.texts(css(".spent")) == ["0 spent"]
+  player.feed(tab, "3524")
+  tab.reload()
+  expect tab.texts(css(".fed")) == ["3524"]
+  tab.click("Gentle")
+  expect tab.is_visible("You worked it out") and tab.texts(css(".spent")) == ["1 spent"]
+  expect tab.stored(:local, "progress.replaced") == text
+}
+
+test "text that holds no games is set aside, and play goes on" {
+  text = each(`{"gentle-1":{"ga`, "[1]")
+  tab = open_saved("/", text)
+  player.feed(tab, "3524")
+  tab.reload()
+  expect tab.texts(css(".fed")) == ["3524"] and tab.stored(:local, "progress.unread") == text
 }
