@@ -36,10 +36,31 @@ pub spec fn is_constant(recipe: [Step]) -> Bool {
   every number in 0..10_000 { turned(recipe, number) == turned(recipe, 0) }
 }
 
+// The win, if there is one, is a real one, and so is each miss.
+spec fn is_honest(game: Game, machine: Machine) -> Bool {
+  (if game.answer is some(answer) { agree(answer, machine.secret()) })
+    and every miss in game.misses { not agree(miss, machine.secret()) }
+}
+
 pub fn Game.new() -> Game {
   claim result.spent() == 0 and result.answer is none and not result.has_given_up
 
   Game {}
+}
+
+// A saved game could say anything, so its guesses are judged again. Those that it misreports are
+// dropped, and the rest of the game is kept.
+pub fn Game.checked(self, machine: Machine) -> Game {
+  claim is_honest(result, machine)
+  claim if is_honest(self, machine) { identical(result, self) }
+  claim identical(result, Game { ..self, misses: result.misses, answer: result.answer })
+  claim every miss in @misses { agree(miss, machine.secret()) or result.misses.has(miss) }
+  claim if @answer is some(answer) and agree(answer, machine.secret()) { result.answer == answer }
+
+  var game = copy self
+  game.misses = @misses.filter(miss => not are_same(miss, machine.secret()))
+  if @answer is some(answer) and not are_same(answer, machine.secret()) { game.answer = none }
+  game
 }
 
 pub fn Game.is_solved(self) -> Bool { @answer is not none }
@@ -122,6 +143,7 @@ pub fn Game.guess(edit self, machine: Machine, recipe: [Step]) {
   claim if old @is_solved() { identical(self, old self) } else if is_right { @answer == recipe }
   claim if is_free { @misses == old @misses } else { @misses == old @misses + [recipe] }
   claim @spent() == old @spent() + (if is_free { 0 } else { 5 })
+  claim if is_honest(old self, machine) { is_honest(self, machine) }
 
   if @is_solved() or collapses(recipe) { return }
   if are_same(recipe, machine.secret()) {

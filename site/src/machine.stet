@@ -50,8 +50,7 @@ pub fn Machine.of(secret: [Step], tray: [Step]) -> Machine? {
   proved require is_in_order(tray)
 
   spec is_varied = any number in 0..10_000 { turned(secret, number) != turned(secret, 0) }
-  spec can_be_built = secret.all_distinct(step => step) and every step in secret { tray.has(step) }
-  claim (result is not none) == (is_varied and can_be_built)
+  claim (result is not none) == (is_varied and can_build(tray, secret))
   claim if result is some(machine) { machine.secret() == secret and machine.tray == tray }
 
   if collapses(secret) { return none }
@@ -60,6 +59,23 @@ pub fn Machine.of(secret: [Step], tray: [Step]) -> Machine? {
   }
 
   Machine { steps: secret, tray }
+}
+
+// The part of a recipe that can be built from the tray.
+pub fn Machine.buildable(self, recipe: [Step]) -> Recipe {
+  claim can_build(@tray, result)
+  claim if can_build(@tray, recipe) { result == recipe }
+
+  var built = List<Step>()
+  for step in recipe {
+    if @tray.has(step) and not built.has(step) { built.push(step) }
+  }
+
+  built
+}
+
+spec fn can_build(tray: [Step], recipe: [Step]) -> Bool {
+  recipe.all_distinct(step => step) and every step in recipe { tray.has(step) }
 }
 
 pub fn invent(level: Level, serial: Serial) -> Machine {

@@ -36,8 +36,11 @@ fn salvage(text: Str) -> Map<Text, Progress>? {
 // can't show more of it than the game allows.
 live machine = invent(address.level, address.serial)
 
-pub live game = @progress.game
-pub live draft = @progress.draft
+// This doesn't follow the draft, so building a recipe doesn't have the game checked again.
+live saved_game = @progress.game
+
+pub live game = @saved_game.checked(@machine)
+pub live draft = @machine.buildable(@progress.draft)
 pub live tray = @machine.tray
 pub live clues = @game.clues(@machine)
 pub live loops = loops_found(@clues)
@@ -52,22 +55,29 @@ fn change(make_change: pure fn(edit Progress)) {
   @saved.change(all => make_change(edit all.get_or_insert(name, Progress {})))
 }
 
-pub fn feed(number: Number) { change(it => it.game.feed(number)) }
+// A move is made on the newest saved game, which another tab may have written, so that's checked
+// too.
+fn play(make_move: pure fn(edit Game)) {
+  current = @machine
+  change(it => {
+    it.game = it.game.checked(current)
+    make_move(edit it.game)
+  })
+}
 
-pub fn peek(clue: Clue) { change(it => it.game.peek(clue)) }
+pub fn feed(number: Number) { play(it => it.feed(number)) }
+
+pub fn peek(clue: Clue) { play(it => it.peek(clue)) }
 
 pub fn guess() {
   (current, recipe) = (@machine, @draft)
-  change(it => it.game.guess(current, recipe))
+  play(it => it.guess(current, recipe))
 }
 
 // The secret is put on the bench, where the player can watch it work.
 pub fn give_up() {
-  current = @machine
-  change(it => {
-    it.game.give_up()
-    if it.game.revealed(current) is some(secret) { it.draft = secret }
-  })
+  play(it => it.give_up())
+  if @revealed is some(secret) { set_draft(secret) }
 }
 
 pub fn set_draft(steps: [Step]) { change(it => it.draft = steps) }

@@ -83,3 +83,39 @@ test "text that holds no games is set aside, and play goes on" {
   tab.reload()
   expect tab.texts(css(".fed")) == ["3524"] and tab.stored(:local, "progress.unread") == text
 }
+
+test "a saved win is believed only if its recipe is right" {
+  text = `{"tricky-1":{"game":{"fed":[1234],"peeked":[1234],"answer":["double"]}}}`
+  tab = open_saved("/?level=tricky&no=1", text)
+  expect tab.count(css(".solved")) == 0
+  expect tab.texts(css(".works li")) == ["sealed", "sealed", "sealed"]
+
+  // The notebook is kept, and the game can still be played and won.
+  player.feed(tab, "1")
+  expect tab.texts(css(".fed")) == ["0001", "1234"] and tab.texts(css(".spent")) == ["12 spent"]
+  pick(tab, ["Halve", "Rotate", "Add reverse", "Guess this recipe"])
+  tab.reload()
+  expect tab.is_visible("You worked it out") and tab.count(css(".twin")) == 0
+}
+
+test "a false win from another tab isn't believed either" {
+  tab = open_tab("/?level=tricky&no=1")
+  tab.store(:local, "progress", `{"tricky-1":{"game":{"fed":[7],"answer":["double"]}}}`)
+  expect tab.texts(css(".fed")) == ["0007"] and tab.count(css(".solved")) == 0
+}
+
+test "a right recipe that was saved as a wrong guess can still win" {
+  text = `{"warm_up-1":{"game":{"misses":[["take_reverse"],["sort_down","take_reverse"]]}}}`
+  tab = open_saved("/", text)
+  expect tab.texts(css(".spent")) == ["5 spent"] and tab.is_visible("Feed 5864")
+  player.solve_warm_up(tab)
+  expect tab.is_visible("You worked it out")
+}
+
+test "a saved recipe keeps only the steps on offer, once each" {
+  text = `{"warm_up-1":{"draft":["sort_down","double","sort_down","take_reverse"]}}`
+  tab = open_saved("/", text)
+  expect tab.texts(css(".step b")) == ["Sort down", "Subtract reverse"]
+  tab.click("Guess this recipe")
+  expect tab.is_visible("You worked it out") and tab.count(css(".twin")) == 0
+}
