@@ -119,3 +119,25 @@ test "a saved recipe keeps only the steps on offer, once each" {
   tab.click("Guess this recipe")
   expect tab.is_visible("You worked it out") and tab.count(css(".twin")) == 0
 }
+
+test "a move is made on top of another tab's, even before this one has heard of it" {
+  tab = open_tab("/")
+  player.feed(tab, "4")
+  text = `{"warm_up-1":{"game":{"fed":[4,1,2,3],"peeked":[1,2,3]}},` + solved_gentle + "}"
+  tab.store(:local, "progress", text, is_heard: false)
+  tab.click("Peek at 0004")
+  expect tab.texts(css(".first-turn")) == ["→ 2997", "→ 1998", "→ 0999", "hidden"]
+  expect tab.texts(css(".spent")) == ["34 spent"]
+  tab.click("Gentle")
+  expect tab.is_visible("You worked it out")
+}
+
+test "a game can be played to its end when nothing can be saved" {
+  tab = open_tab("/")
+  tab.set_storage_full(true)
+  player.feed(tab, "3524")
+  pick(tab, ["Give up", "Break them"])
+  expect tab.texts(css(".step b")) == ["Sort down", "Subtract reverse"]
+  tab.click("Guess this recipe")
+  expect tab.is_visible("Seals broken") and tab.texts(css(".spent")) == ["1 spent"]
+}

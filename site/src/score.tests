@@ -1,0 +1,138 @@
+// Whole games in two tabs, beside a plain model of the rules. The machine is Gentle No. 2, which
+// sorts up and subtracts the reverse, and whose par is 15.
+import random
+import test_tabs { BrowserTab, css, open_tab }
+import ./player { feed, pick }
+
+with test_tabs
+
+// The first turns come from a program in Python. 2737 is in a loop, so its turn is free.
+table Sample | typed: Str | first_turn: Str {
+  first      | "0001"     | "9001"
+  second     | "1234"     | "6913"
+  third      | "5092"     | "0739"
+  fourth     | "9870"     | "0919"
+  looping    | "2737"     | "4645"
+}
+
+// Recipes with the same `effect` do the same to every number.
+table Attempt    | tiles: Str                             | effect: Str {
+  flip           | "Take from 9999"                       | "flip"
+  add            | "Add reverse"                          | "add"
+  flip_then_swap | "Take from 9999,Swap halves"           | "flip and swap"
+  swap_then_flip | "Swap halves,Take from 9999"           | "flip and swap"
+  backward       | "Subtract reverse,Sort up"             | "backward"
+  right          | "Swap halves,Sort up,Subtract reverse" | "secret"
+}
+
+type Move = feed(Sample) | peek(Sample) | guess(Attempt) | give_up | reload | change_tabs
+
+data Model {
+  fed: List<Sample> = [],
+  peeked: List<Sample> = [],
+  wrong: List<Text> = [],
+  has_given_up: Bool = false,
+  is_solved: Bool = false,
+}
+
+fn make_move(tab: BrowserTab, edit model: Model, move: Move) {
+  match move {
+    :feed(sample) => {
+      feed(tab, sample.typed)
+      if not model.fed.has(sample) { model.fed.push(sample) }
+    }
+    :peek(sample) => {
+      is_hidden = model.fed.has(sample) and sample != :looping and not model.peeked.has(sample)
+      is_offered = is_hidden and model.peeked.size < 3
+      expect tab.is_visible("Peek at {sample.typed}") == is_offered
+      if is_offered {
+        tab.click("Peek at {sample.typed}")
+        model.peeked.push(sample)
+      }
+    }
+    :guess(attempt) => {
+      if not tab.is_disabled("Clear") { tab.click("Clear") }
+      pick(tab, attempt.tiles.split(',').list())
+      expect tab.is_disabled("Guess this recipe") == model.wrong.has(attempt.effect)
+      if model.wrong.has(attempt.effect) { return }
+      tab.click("Guess this recipe")
+      if attempt == :right { model.is_solved = true } else { model.wrong.push(attempt.effect) }
+    }
+    :give_up => {
+      expect tab.is_visible("Give up") == not model.has_given_up
+      if not model.has_given_up { pick(tab, ["Give up", "Break them"]) }
+      model.has_given_up = true
+    }
+    :reload => tab.reload()
+    :change_tabs => {}
+  }
+}
+
+fn compare(tab: BrowserTab, model: Model) {
+  spent = model.fed.size + 10 * model.peeked.size + 5 * model.wrong.size
+  stars = if model.has_given_up { 0 } else if spent > 30 { 1 } else if spent > 15 { 2 } else { 3 }
+  expect tab.texts(css(".spent")) == ["{spent} spent"] and tab.count(css(".earned")) == stars
+  expect tab.attribute(css(".stars"), "aria-label") == "{stars} of 3 stars"
+  expect tab.count(css(".basins")) == (if model.is_solved { 1 } else { 0 })
+
+  is_open = model.is_solved or model.has_given_up
+  expect tab.texts(css(".works li")).join(",")
+    == (if is_open { "Sort up,Subtract reverse" } else { "sealed,sealed" })
+  if model.is_solved {
+    expect tab.is_visible(if model.has_given_up { "Seals broken" } else { "You worked it out" })
+    return
+  }
+
+  newest_first = model.fed.reversed()
+  known = newest_first.filter(sample => sample == :looping or model.peeked.has(sample))
+  expect tab.texts(css(".fed")) == newest_first.map(sample => "{sample.typed}")
+  expect tab.texts(css(".first-turn .digits")) == known.map(sample => "→ {sample.first_turn}")
+}
+
+fn play_through(moves: [Move]) {
+  tabs = [open_tab("/?level=gentle&no=2"), open_tab("/?level=gentle&no=2")]
+  var model = Model {}, current = 0
+  for move in moves {
+    if move == :change_tabs { current = 1 - current }
+    make_move(tabs[current], edit model, move)
+    for tab in tabs { compare(tab, model) }
+    if model.is_solved { return }
+  }
+}
+
+// A game takes seconds to play, so a few long ones are drawn, and not hundreds of generated ones.
+test "games of random moves agree with the model" {
+  set_time_limit(120s)
+  var rng = random.new(each(1, 2, 3, 4)), moves = List<Move>()
+  for _ in 0..24 {
+    sample = Sample.all[rng.below(Sample.all.size)]
+    moves.push(match rng.below(16) {
+      0..=4 => :feed(sample)
+      5..=8 => :peek(sample)
+      9..=11 => :guess(Attempt.all[rng.below(Attempt.all.size)])
+      12 => :give_up
+      13 => :reload
+      else => :change_tabs
+    })
+  }
+
+  play_through(moves)
+}
+
+test "a long game agrees with the model, at par, at twice par and beyond" {
+  set_time_limit(120s)
+  play_through([
+    :feed(:first), :feed(:second), :feed(:third), :feed(:fourth), :feed(:looping), :peek(:looping),
+    :peek(:first), :change_tabs, :guess(:flip_then_swap), :guess(:swap_then_flip), :peek(:second),
+    :reload, :guess(:flip), :change_tabs, :peek(:third), :peek(:fourth), :guess(:add),
+    :guess(:backward), :give_up, :give_up, :guess(:right),
+  ])
+}
+
+test "a coin over par costs a star, and a win at twice par keeps two" {
+  set_time_limit(120s)
+  play_through([
+    :guess(:flip), :guess(:add), :guess(:backward), :feed(:first), :peek(:first), :feed(:second),
+    :feed(:third), :feed(:fourth), :feed(:looping), :guess(:right),
+  ])
+}
