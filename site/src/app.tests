@@ -14,6 +14,7 @@ test "feeding a number shows its loop and its count, and nothing between" {
 
   feed(tab, "7777")
   expect tab.texts(css(".verdict")) == ["7777 reaches loop B in 1 turn"]
+  expect tab.attribute(css(".ring"), "aria-label") == "Loop B: 0000"
   feed(tab, "6174")
   expect tab.texts(css(".verdict")) == ["6174 is already in loop A"]
   feed(tab, "3524")
@@ -39,6 +40,11 @@ test "the dice feed a number" {
   tab = open_tab("/")
   tab.click("Feed a random number")
   expect tab.count(css(".ring")) == 1
+
+  // They reach both halves of the range.
+  for _ in 0..15 { tab.click("Feed a random number") }
+  fed = tab.texts(css(".fed"))
+  expect fed.any(number => number < "5000") and fed.any(number => number >= "5000")
 }
 
 test "the help explains this machine's steps, and only the warm-up tells its secret" {
@@ -51,6 +57,26 @@ test "the help explains this machine's steps, and only the warm-up tells its sec
   expect tab.texts(css("dialog dt")) == tiles
   tab.press("escape")
   expect tab.count(css("dialog")) == 0
+}
+
+test "the page states the prices that it charges" {
+  tab = open_tab("/")
+  expect tab.is_visible("Each new number costs 1 coin.")
+  expect tab.is_visible("A wrong guess costs 5 coins.")
+  tab.click("How to play")
+  for price in ["for 1 coin.", "for 10 coins. You have 3 peeks.", "A wrong guess costs 5 coins."] {
+    expect tab.has_text(css("dialog ol"), price)
+  }
+}
+
+test "a step is explained in the same words in the help, on its tile and on the bench" {
+  tab = open_tab("/")
+  meaning = "Order the digits, largest first."
+  expect tab.attribute("Sort down", "data-tip") == meaning
+  tab.click("Sort down")
+  expect tab.texts(css(".step small")) == [meaning]
+  tab.click("How to play")
+  expect tab.texts(css("dialog dt"))[0] == "Sort down" and tab.texts(css("dialog dd"))[0] == meaning
 }
 
 test "each screen fits a phone" {

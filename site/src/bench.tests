@@ -37,6 +37,14 @@ test "a sample that isn't a number shows no working" {
   expect tab.texts(css(".step .value")) == [""] and tab.count(css(".comparison")) == 0
 }
 
+test "a loop that isn't in the notebook is told by its size and its smallest number" {
+  // The figures come from a program in Python.
+  tab = open_tab("/")
+  pick(tab, ["Add reverse"])
+  expect tab.texts(css(".comparison p"))
+    == ["Repeated, yours reaches a loop of 98 that includes 0109 in 1 turn."]
+}
+
 test "the bench compares with the machine only where its turn is known" {
   tab = open_tab("/")
   feed(tab, "1")

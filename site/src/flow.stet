@@ -64,6 +64,9 @@ pub fn Flow.settled_within(self, turns: Int) -> Int {
 
 // The numbers that this one passes through, from itself to the first that's in its loop.
 pub fn Flow.way_home(self, number: Number) -> List<Number> {
+  claim result.size == @courses[number].turns + 1 and result[0] == number
+  claim every i in 1..result.size { result[i] == @courses[result[i - 1]].next }
+
   var way: List<Number> = [number]
   for taken in 0..@courses[number].turns { way.push(@courses[way[taken]].next) }
   way

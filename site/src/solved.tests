@@ -15,6 +15,17 @@ fn dots_of(tab: BrowserTab, color: Str) -> Int {
   dots
 }
 
+fn drops_of(tab: BrowserTab, color: Str) -> Int {
+  var drops = 0
+  for position in 1..=tab.count(css(".tide path")) {
+    path = css(".tide path:nth-of-type({position}).{color}")
+    if tab.count(path) == 0 { continue }
+    drops += (tab.attribute(path, "d") else "").bytes.count(byte => byte == 'M')
+  }
+
+  drops
+}
+
 test "solving unfolds a map with a dot for every number" {
   tab = open_tab("/")
   feed(tab, "3524")
@@ -47,6 +58,15 @@ test "the legend counts each basin, and keeps the letters that the player saw" {
 
   expect [0, 1, 2, 3].map(index => dots_of(tab, "loop-{index}")) == [2486, 10, 1500, 6004]
   expect (tab.attribute(css(".loop-2 .share"), "style") else "").contains("width: 15%")
+
+  // On the map, a loop has the same letter, and once all are home, a drop on each of its numbers.
+  expect [0, 1, 2, 3].flat_map(index => tab.texts(css(".home.loop-{index}")))
+    == ["A", "0000", "C", "D"]
+  tab.type("Turns taken", tab.attribute("Turns taken", "max") else "")
+  expect [0, 1, 2, 3].map(index => drops_of(tab, "loop-{index}")) == [5, 1, 2, 4]
+
+  tab.click("Next machine")
+  expect tab.address() == "/?level=gentle&no=3"
 }
 
 test "a recipe that's written differently wins, and is shown beside the secret" {
