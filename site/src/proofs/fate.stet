@@ -10,13 +10,13 @@ pub proof fn has_one_fate(recipe: [Step], start: Number, one: Fate, other: Fate)
   // The number is in both loops by the later of the two counts, so they have the same members.
   later = max(one.turns, other.turns)
   stays_in_loop(recipe, start, one.cycle, one.turns, later)
-  stays_in_loop(recipe, start, other.cycle, other.turns, later)
+  stays_in_loop(recipe, start, other.cycle, other.turns, later)  // And likewise the other.
   shares_all(recipe, one.cycle, other.cycle, after(recipe, start, later))
   shares_all(recipe, other.cycle, one.cycle, after(recipe, start, later))
-  prove one.turns == other.turns
+
+  // So they start at the same smallest number, and run on together from there.
   prove one.cycle[0] == other.cycle[0]
   run_together(recipe, one.cycle, other.cycle, min(one.cycle.size, other.cycle.size))
-  prove one.cycle.size == other.cycle.size
 }
 
 // A number outside its loop takes one turn more than the number that it turns into.
@@ -30,20 +30,6 @@ pub proof fn fate_follows_turn(recipe: [Step], start: Number, cycle: [Number], t
   prove every taken in 0..turns {
     after(recipe, turned(recipe, start), taken) == after(recipe, start, taken + 1)
   }
-
-  prove every taken in 1..=turns {
-    after(recipe, start, taken) == after(recipe, turned(recipe, start), taken - 1)
-  }
-}
-
-proof fn turns_within_loop(recipe: [Step], cycle: [Number], number: Number) {
-  require is_loop(recipe, cycle), cycle.has(number)
-
-  claim cycle.has(turned(recipe, number))
-
-  if cycle.find(number) is some(at) {
-    prove turned(recipe, number) == cycle[if at + 1 == cycle.size { 0 } else { at + 1 }]
-  }
 }
 
 proof fn stays_in_loop(recipe: [Step], start: Number, cycle: [Number], from: Int, to: Int) {
@@ -51,10 +37,7 @@ proof fn stays_in_loop(recipe: [Step], start: Number, cycle: [Number], from: Int
 
   claim cycle.has(after(recipe, start, to))
 
-  if from < to {
-    stays_in_loop(recipe, start, cycle, from, to - 1)
-    turns_within_loop(recipe, cycle, after(recipe, start, to - 1))
-  }
+  if from < to { stays_in_loop(recipe, start, cycle, from, to - 1) }
 }
 
 // Follows one loop from a shared number to its end, and then round from its start.
@@ -65,8 +48,7 @@ proof fn shares_all(recipe: [Step], one: [Number], other: [Number], shared: Numb
 
   if one.find(shared) is some(at) {
     shares_rest(recipe, one, other, at)
-    turns_within_loop(recipe, other, one[one.size - 1])
-    shares_rest(recipe, one, other, 0)
+    shares_rest(recipe, one, other, 0)  // The last number turns into the first.
   }
 }
 
@@ -76,10 +58,7 @@ proof fn shares_rest(recipe: [Step], one: [Number], other: [Number], from: Int) 
   claim every i in from..one.size { other.has(one[i]) }
   decreases one.size - from
 
-  if from + 1 < one.size {
-    turns_within_loop(recipe, other, one[from])
-    shares_rest(recipe, one, other, from + 1)
-  }
+  if from + 1 < one.size { shares_rest(recipe, one, other, from + 1) }
 }
 
 proof fn run_together(recipe: [Step], one: [Number], other: [Number], count: Int) {

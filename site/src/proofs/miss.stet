@@ -35,7 +35,6 @@ proof fn shares_fate(
   } else if turns > 0 {
     fate_follows_turn(secret, start, cycle, turns)
     shares_fate(secret, guess, turned(secret, start), cycle, turns - 1)
-    fate_follows_turn(guess, start, cycle, turns)
   } else if cycle.first_where(member => not agree_at(secret, guess, member)) is some(member) {
     has_one_fate(secret, member, Fate { cycle, turns }, fate_of(secret, member))
   }
