@@ -30,34 +30,58 @@ Games are saved in the browser. The address names the machine, so a link challen
 
 Proved, for every input:
 
-- **Every value has four digits.** Each step gives a number from 0000 to 9999, which is written with
-  four characters, and wrapping keeps a sum's last four digits. That each of the sixteen steps does
-  what its words say is only tested.
+- **Every value has four digits, and each step does what its words say.** Each of the sixteen gives a
+  number from 0000 to 9999, which is written with its leading zeros, and wrapping keeps a sum's last
+  four digits. The words were put into a claim by hand, and a test notices if they change.
 - **A clue is true.** Its loop is a real loop of the secret, and the number is in it after that many
-  turns and no sooner. The same holds for all ten thousand numbers in the data behind the map.
-- **A clue holds no more than it should.** Its loop starts at the smallest number, wherever it was
-  entered, and it has the first turn only if that was peeked at. The notebook also fills in a first
-  turn that can be read off the loop, which is only tested.
-- **A game never has more than three peeks.** A peek costs 10 coins, a new number 1, and a wrong
-  guess 5. A number that was fed before, or a guess that was already ruled out, costs nothing. Which
-  numbers can be peeked at is only tested.
+  turns and no sooner. The same holds for all ten thousand numbers in the data behind the map, which
+  lists each loop once. Following a number to its loop always ends.
+- **A clue holds no more than it should.** Its loop is written once round from the smallest number,
+  wherever it was entered, and it has the first turn only if that was peeked at. A first turn that's
+  read off a loop is the true one.
+- **A recipe fits a clue** exactly when a machine with that recipe could have given it.
+- **A game never has more than three peeks.** Until it's solved, a peek can be spent on just those
+  numbers that were fed and whose own clue doesn't show their first turn.
+- **A peek costs 10 coins, a new number 1, and a wrong guess 5.** A number that was fed before, or a
+  guess that does the same as an earlier wrong one, costs nothing. There are three stars within par,
+  two within twice par and one beyond that, but none after giving up.
 - **A guess wins exactly when one turn of it agrees with the secret on all 10,000 numbers,** however
-  it's written. After a wrong one, the number that the machine names is one that it gets wrong.
+  it's written.
+- **The report is about the latest wrong guess, and is true.** Its count is exact, and the number
+  that it names is one that the guess gets wrong. It says that only a peek can show the difference
+  just when all 10,000 numbers settle alike, and otherwise its number settles differently.
 - **No machine hides a recipe that sends everything to one place immediately,** and every secret can
-  be built from the steps on offer. Each recipe is checked for this as its machine is made.
-- **The game gives out the secret** only once it's solved or given up.
+  be built from the steps on offer. Each recipe is checked for this as its machine is made. A secret
+  has as many steps as its level says, and the tray is always in the same order, whatever the secret.
+- **Tricky and Fiendish machines make good puzzles.** Every step matters, there are at most eight
+  loops of at most nine numbers, the slowest number takes from 3 to 40 turns, and at least 1,000
+  numbers don't end at 0000.
+- **The game gives out the secret** only once it's solved or given up, and what it gives is the
+  secret. The page gives up only after a yes in a dialog.
+- **Checking a saved game drops a false win, or a miss that's really right,** and changes nothing
+  else. That the page checks each game that it loads is only tested.
 
-The proofs are about calls that return, so they don't show that inventing a machine ends.
+The compiler also keeps the secret from the views. By the limits in package.stet, only game.stet can
+read a machine's secret, and only session.stet can invent a machine.
+
+Apart from giving up, the proofs stop at the files that have the rules, and say nothing of what's
+passed to those or drawn from their answers. They're about calls that return, so they don't show that
+inventing a machine ends. That was tried once by hand, for every level and serial number.
 
 Only tested:
 
 - All that the page draws and does, including that it shows no more than the clues, and that the map
   waits for a right guess. Page tests read back the notebook, the bench, the ring, the map and its
-  figures, and try reloading, two tabs, Back, a phone's screen and random clicks.
-- Whether a recipe fits a clue, the stars, and the figures beside the map.
-- That machines make good puzzles: every step matters, there are at most eight loops of at most nine
-  numbers, and the slowest number takes from 3 to 40 turns.
+  figures, and try reloading, Back, a phone's screen and random clicks. They also play whole games in
+  two tabs beside a plain model, and compare two machines whose clues agree.
+- That a link keeps its machine. site/src/golden/machines.txt has 95 secrets with their spare tiles,
+  from all four levels.
+- That the warm-up and all 25 gentle machines make good puzzles.
+- Each level's par and number of tiles, and the figures beside the map.
+- Saving, and that a damaged game doesn't lose the others.
 - The map's layout: discs don't overlap, and each turn takes a number inward.
+
+Nothing checks that the spare tiles are a fair draw.
 
 ## Choices that the brief left open
 
@@ -69,11 +93,18 @@ Only tested:
 - Giving up shows the recipe and forfeits the stars. Guessing it then still unfolds the map.
 - There are only 25 gentle machines, so No. 26 has the secret of No. 1. The harder levels draw
   theirs from the serial number, and may now and then repeat one.
-- The secret is worked out in the browser, so it isn't safe from the developer tools.
+- A saved game that can't be read, or has four peeks or a number fed twice, starts afresh, and the
+  others are kept. If the saved text as a whole can't be read, they all start afresh. Either way the
+  old text is set aside in the browser's storage.
+- A saved game with a false win goes on unsolved, and keeps its notebook and what it has spent. A saved
+  recipe keeps only the steps on offer, once each.
+- The secret is worked out in the browser, so it isn't safe from the developer tools. Nor is the
+  score, since a saved game's coins are taken on trust.
 
 ## The code
 
-All of it is in site/src, and a file's tests and styles are beside it.
+All of it is in site/src, and a file's tests and styles are beside it. The lemmas are in
+site/src/proofs.
 
 | Part | Files |
 |-|-|
