@@ -2,6 +2,7 @@ import site
 import widgets/dialog
 import widgets/tooltips
 import ./address
+import ./game { Game }
 import ./masthead { Masthead }
 import ./session
 import ./solved { Solved }
@@ -12,6 +13,7 @@ const config = site.Config { base: "./" }
 
 // The seals are broken only after the player has said yes.
 claim before session.give_up() { dialog.confirm returned true }
+claim never uses Game.give_up except [session.give_up]
 
 view Page() {
   <div class="page">

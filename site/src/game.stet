@@ -54,7 +54,8 @@ pub fn Game.checked(self, machine: Machine) -> Game {
   claim is_honest(result, machine)
   claim if is_honest(self, machine) { identical(result, self) }
   claim identical(result, Game { ..self, misses: result.misses, answer: result.answer })
-  claim every miss in @misses { agree(miss, machine.secret()) or result.misses.has(miss) }
+  claim result.misses == @misses.filter(miss => not agree(miss, machine.secret()))
+  claim result.answer is none or result.answer == @answer
   claim if @answer is some(answer) and agree(answer, machine.secret()) { result.answer == answer }
 
   var game = copy self
