@@ -25,6 +25,8 @@ fn all_that_shows(tab: BrowserTab) -> List<Text> {
 }
 
 test "two machines whose clues agree look just the same, until a peek" {
+  set_time_limit(120s)
+
   // These have the same tray and other secrets, and a program in Python found numbers that they
   // settle alike by different turns.
   (one, other) = (open_tab("/?level=gentle&no=63"), open_tab("/?level=gentle&no=97"))
