@@ -143,3 +143,12 @@ test "a game can be played to its end when nothing can be saved" {
   tab.click("Guess this recipe")
   expect tab.is_visible("Seals broken") and tab.texts(css(".spent")) == ["1 spent"]
 }
+
+test "a game outlasts the saves of another page on the same site" {
+  tab = open_tab("/?level=tricky&no=7")
+  player.feed(tab, "3524")
+  tab.store(:local, "progress", `{"chapter":3}`)
+  tab.store(:local, "bookmarks", `["page 12"]`)
+  tab.visit("/")
+  expect tab.address() == "/?level=tricky&no=7" and tab.texts(css(".fed")) == ["3524"]
+}
