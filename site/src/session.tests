@@ -152,3 +152,18 @@ test "a game outlasts the saves of another page on the same site" {
   tab.visit("/")
   expect tab.address() == "/?level=tricky&no=7" and tab.texts(css(".fed")) == ["3524"]
 }
+
+// All of a site's pages share its storage, and this one may be served from any folder.
+test "the page saves only under its own name" {
+  set_time_limit(120s)
+  tab = open_tab("/")
+  player.feed(tab, "3524")
+  pick(tab, ["Peek at 3524", "Add reverse", "Guess this recipe", "Give up", "Break them"])
+  pick(tab, ["Guess this recipe", "Next machine"])
+  tab.run_random_steps(20)
+
+  // Stet keeps a few things of its own there.
+  keys = tab.stored_keys(:local).filter(key => not key.starts_with("stet"))
+  expect not keys.is_empty()
+  expect keys.filter(key => not key.starts_with("where-the-digits-settle/")) == []
+}
