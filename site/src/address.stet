@@ -8,7 +8,9 @@ import ./machine { Level, Serial }
 data Bookmarks { level: Level = :warm_up, serials: Map<Text, Serial> = Map() }
 Bookmarks is Json
 
-live bookmarks = storage.slot("bookmarks", Bookmarks {})
+// As with the games in session.stet, what earlier versions saved is only read.
+live earlier = storage.slot("bookmarks", Bookmarks {})
+live bookmarks = storage.slot("where-the-digits-settle/bookmarks", @earlier.value)
 
 live named_level = Level.from_name(router.query("level") else "")
 live named_serial = Serial.of((router.query("no") else "").to_int() else 0)

@@ -1,5 +1,5 @@
 import test_tabs { css, open_tab }
-import ./player { feed, pick }
+import ./player { feed, games_key, pick }
 
 with test_tabs
 
@@ -101,8 +101,8 @@ test "two tabs share one allowance of peeks, and don't move each other" {
 test "a saved game that breaks the rules is started afresh" {
   tab = open_tab("/")
   feed(tab, "1")
-  saved = tab.stored(:local, "progress") else panic("nothing was saved")
-  tab.store(:local, "progress", saved.replace(`"peeked":[]`, `"peeked":[1,2,3,4]`))
+  saved = tab.stored(:local, games_key) else panic("nothing was saved")
+  tab.store(:local, games_key, saved.replace(`"peeked":[]`, `"peeked":[1,2,3,4]`))
   tab.reload()
   expect tab.texts(css(".spent")) == ["0 spent"]
 }

@@ -1,6 +1,8 @@
 // What a player does, for the page tests to share.
 import test_tabs { BrowserTab }
 
+pub const games_key = "where-the-digits-settle/progress"
+
 pub fn feed(tab: BrowserTab, typed: Str) {
   tab.type("A number to feed", typed)
   tab.click("Feed it")

@@ -13,8 +13,14 @@ import ./steps { Step }
 data Progress { game: Game = Game(), draft: Recipe = [] }
 Progress is Json
 
+// Earlier versions saved under a name that another page on the site could use too. That's only
+// read, and the first move brings its games across.
+live earlier = storage.slot("progress", Map<Text, Progress>(), from_text: read_entries)
+
 // Each machine that's been touched has an entry, under its name.
-live saved = storage.slot("progress", Map<Text, Progress>(), from_text: read_entries)
+live saved =
+  storage.slot("where-the-digits-settle/progress", @earlier.value, from_text: read_entries)
+
 live progress = @saved.value.get(address.name) else Progress {}
 
 // `decode_saved` has the compiler go on checking that old games can be read.

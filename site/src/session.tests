@@ -1,5 +1,5 @@
 import test_tabs { BrowserTab, css, open_blank_tab, open_tab }
-import ./player { pick }
+import ./player { games_key, pick }
 
 with test_tabs
 
@@ -48,7 +48,7 @@ test "two machines whose clues agree look just the same, until a peek" {
 // Opens a machine with this text in storage, which an old version or a person could have written.
 fn open_saved(address: Str, text: Str) -> BrowserTab {
   tab = open_blank_tab()
-  tab.store(:local, "progress", text)
+  tab.store(:local, games_key, text)
   tab.visit(address)
   tab
 }
@@ -75,7 +75,7 @@ test "a damaged game starts afresh, and the others are kept" {
   expect tab.texts(css(".fed")) == ["3524"]
   tab.click("Gentle")
   expect tab.is_visible("You worked it out") and tab.texts(css(".spent")) == ["1 spent"]
-  expect tab.stored(:local, "progress.replaced") == text
+  expect tab.stored(:local, "{games_key}.replaced") == text
 }
 
 test "text that holds no games is set aside, and play goes on" {
@@ -83,7 +83,7 @@ test "text that holds no games is set aside, and play goes on" {
   tab = open_saved("/", text)
   player.feed(tab, "3524")
   tab.reload()
-  expect tab.texts(css(".fed")) == ["3524"] and tab.stored(:local, "progress.unread") == text
+  expect tab.texts(css(".fed")) == ["3524"] and tab.stored(:local, "{games_key}.unread") == text
 }
 
 test "a saved win is believed only if its recipe is right" {
@@ -102,7 +102,7 @@ test "a saved win is believed only if its recipe is right" {
 
 test "a false win from another tab isn't believed either" {
   tab = open_tab("/?level=tricky&no=1")
-  tab.store(:local, "progress", `{"tricky-1":{"game":{"fed":[7],"answer":["double"]}}}`)
+  tab.store(:local, games_key, `{"tricky-1":{"game":{"fed":[7],"answer":["double"]}}}`)
   expect tab.texts(css(".fed")) == ["0007"] and tab.count(css(".solved")) == 0
 }
 
@@ -126,7 +126,7 @@ test "a move is made on top of another tab's, even before this one has heard of 
   tab = open_tab("/")
   player.feed(tab, "4")
   text = `{"warm_up-1":{"game":{"fed":[4,1,2,3],"peeked":[1,2,3]}},` + solved_gentle + "}"
-  tab.store(:local, "progress", text, is_heard: false)
+  tab.store(:local, games_key, text, is_heard: false)
   tab.click("Peek at 0004")
   expect tab.texts(css(".first-turn")) == ["→ 2997", "→ 1998", "→ 0999", "hidden"]
   expect tab.texts(css(".spent")) == ["34 spent"]
@@ -166,4 +166,22 @@ test "the page saves only under its own name" {
   keys = tab.stored_keys(:local).filter(key => not key.starts_with("stet"))
   expect not keys.is_empty()
   expect keys.filter(key => not key.starts_with("where-the-digits-settle/")) == []
+}
+
+test "the games and the place that an earlier version saved are brought across" {
+  text = `{"warm_up-1":7,"tricky-7":{"game":{"fed":[12]},"draft":[]},` + solved_gentle + "}"
+  place = `{"level":"tricky","serials":{"tricky":7}}`
+  tab = open_blank_tab()
+  tab.store(:local, "progress", text)
+  tab.store(:local, "bookmarks", place)
+  tab.visit("/")
+  expect tab.address() == "/?level=tricky&no=7" and tab.texts(css(".fed")) == ["0012"]
+  player.feed(tab, "34")
+  expect tab.stored(:local, "progress") == text and tab.stored(:local, "bookmarks") == place
+
+  for key in ["progress", "bookmarks"] { tab.store(:local, key, none) }
+  tab.visit("/")
+  expect tab.texts(css(".fed")) == ["0034", "0012"]
+  tab.click("Gentle")
+  expect tab.is_visible("You worked it out")
 }
