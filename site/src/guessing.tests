@@ -100,3 +100,19 @@ test "a recipe that fits every clue can still be wrong, and a peek shows where" 
   expect tab.texts(css(".first-turn")) == ["→ 6875", "Peek"]
   expect tab.texts(css(".fit")) == ["Gives 8756", "Fits"]
 }
+
+test "a player with no peeks left isn't sold a number that only a peek could explain" {
+  tab = open_tab("/?level=gentle&no=14")
+  for typed in ["1234", "1235", "1236"] {
+    feed(tab, typed)
+    tab.click("Peek at {typed}")
+  }
+
+  pick(tab, ["Rotate", "Digit gaps", "Nudge digits", "Guess this recipe"])
+  expect not tab.is_visible("Feed 6182")
+  expect tab.texts(css(".report p")) == [
+    "Your last guess was wrong. One turn of it agrees with the machine on 180 of the 10,000 numbers. "
+      + "Its turn of 6182 is wrong, but every number settles just as it should, and you have no "
+      + "peeks left to see the difference.",
+  ]
+}
