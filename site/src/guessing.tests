@@ -116,3 +116,29 @@ test "a player with no peeks left isn't sold a number that only a peek could exp
       + "peeks left to see the difference.",
   ]
 }
+
+test "doing what a report offers always shows that the guess was wrong" {
+  set_time_limit(120s)
+
+  // The first guess settles some numbers otherwise, and the second settles them all alike.
+  tiles = each("Digit gaps", "Rotate,Digit gaps,Nudge digits")
+  tab = open_tab("/?level=gentle&no=14")
+  for typed in ["1234", "1235", "1236"][..each(0..=3)] {
+    feed(tab, typed)
+    tab.click("Peek at {typed}")
+  }
+
+  pick(tab, tiles.split(',').list())
+  tab.click("Guess this recipe")
+  if tab.count(css(".report button")) == 0 {
+    expect tab.has_text(css(".peeks"), "0 peeks left") and tab.has_text(css(".report"), "no peeks")
+    return
+  }
+
+  needs_peek = tab.has_text(css(".report"), "peek")
+  tab.click(css(".report button"))
+  peek = "Peek at {tab.texts(css(".fed"))[0]}"
+  if needs_peek and tab.is_visible(peek) { tab.click(peek) }
+  expect tab.texts(css(".fit"))[0] != "Fits"
+  expect not tab.has_text(css(".report"), "no peeks")
+}
