@@ -200,6 +200,11 @@ pub fn Game.last_miss(self, machine: Machine) -> Miss? {
   examine(machine.secret(), try @misses.last())
 }
 
+// Whether the notebook shows, or can still be made to show, that a miss's number goes wrong.
+pub fn Game.can_expose(self, miss: Miss) -> Bool {
+  not miss.needs_peek or @peeks_left() > 0 or @peeked.has(miss.lead)
+}
+
 pub fn Game.revealed(self, machine: Machine) -> Recipe? {
   claim (result is none) == (@answer is none and not @has_given_up)
   claim if result is some(recipe) { recipe == machine.secret() }

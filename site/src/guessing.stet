@@ -62,17 +62,22 @@ pub view Guessing(on.feed: Number) {
 }
 
 view Report(miss: Miss, on.feed: Number) {
+  live can_expose = session.game.can_expose(miss)
+
   <div class="report" key={session.game.misses.size}>
     <p>
       <b>"Your last guess was wrong. "</b>
       "One turn of it agrees with the machine on {miss.agreeing.with_commas()} of the 10,000 numbers. "
-      if miss.needs_peek {
+      if not @can_expose {
+        "Its turn of {show(miss.lead)} is wrong, but every number settles just as it should, "
+        "and you have no peeks left to see the difference."
+      } else if miss.needs_peek {
         "Every number settles just as it should, so only a peek can show the difference, as at {show(miss.lead)}."
       } else {
         "They part ways at {show(miss.lead)}."
       }
     </p>
-    if not session.game.fed.has(miss.lead) {
+    if @can_expose and not session.game.fed.has(miss.lead) {
       <button class="small" on.click={on.feed(miss.lead)}>"Feed {show(miss.lead)}"</button>
     }
   </div>
