@@ -102,3 +102,10 @@ test "no run of clicks and typing breaks the page" {
   tab.run_random_steps(60)
   expect tab.count(css("h1")) == 1
 }
+
+test "a number that's pasted with a space before it is fed whole" {
+  tab = open_tab("/")
+  tab.paste("A number to feed", " 3524")
+  tab.click("Feed it")
+  expect tab.texts(css(".fed")) == ["3524"]
+}
