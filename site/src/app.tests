@@ -1,5 +1,7 @@
-import test_tabs { css, open_tab }
-import ./player { feed }
+import test_tabs { BrowserTab, css, open_tab }
+import ./digits { Number, show }
+import ./player { feed, solve_warm_up }
+import ./steps { Step }
 
 with test_tabs
 
@@ -108,4 +110,33 @@ test "a number that's pasted with a space before it is fed whole" {
   tab.paste("A number to feed", " 3524")
   tab.click("Feed it")
   expect tab.texts(css(".fed")) == ["3524"]
+}
+
+// What could be pasted, and the number that it means, if any.
+const pastes: List<(Str, Number?)> = [
+  (" 3524", 3524), ("  12  ", 12), ("7777 ", 7777), ("12345", none), ("00001", none),
+  ("6174.5", none), ("1234 5678", none),
+]
+
+fn paste_over(tab: BrowserTab, field: Str, text: Str) {
+  tab.type(field, "")
+  tab.paste(field, text)
+}
+
+test "each field takes a pasted number or refuses it, and never takes another" {
+  set_time_limit(120s)
+  (text, meant) = pastes[each(0..pastes.size)]
+  tab = open_tab("/")
+
+  paste_over(tab, "A number to feed", text)
+  tab.click("Feed it")
+  expect tab.texts(css(".fed")).first() == meant.map(number => show(number))
+
+  paste_over(tab, "Try it on", text)
+  sorted = meant.map(number => show(Step.sort_down.apply(number, number)))
+  expect tab.texts(css(".tile small")).first() == sorted
+
+  solve_warm_up(tab)
+  paste_over(tab, "Follow a number", text)
+  expect tab.texts(css(".way li")).first() == meant.map(number => show(number))
 }
