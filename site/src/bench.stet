@@ -32,7 +32,6 @@ pub view Bench(edit typed: Text, on.feed: Number) {
           class="digits"
           inputmode="numeric"
           autocomplete="off"
-          maxlength="4"
           aria-invalid={if @sample is none { "true" }}
           value={edit @typed}
         />

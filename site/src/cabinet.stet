@@ -43,7 +43,6 @@ view Slot(on.feed: Number) {
       id="slot"
       inputmode="numeric"
       autocomplete="off"
-      maxlength="4"
       placeholder="····"
       aria-describedby="slot-hint"
       aria-invalid={if @is_refused { "true" }}

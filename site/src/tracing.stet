@@ -37,7 +37,6 @@ pub view Tracer(flow: Flow, letters: [Int], edit typed: Text, traced: Number?) {
         class="digits"
         inputmode="numeric"
         autocomplete="off"
-        maxlength="4"
         aria-invalid={if read(@typed) is none { "true" }}
         value={edit @typed}
       />
