@@ -1,4 +1,4 @@
-import test_tabs { css, open_tab }
+import test_tabs { BrowserTab, css, open_tab }
 import ./player { feed }
 
 with test_tabs
@@ -30,10 +30,21 @@ test "a peek shows one turn, and there are only three" {
   expect tab.texts(css(".peeks")) == ["0 peeks left, at 10 coins each"]
 }
 
-test "a long notebook is split into pages, and loses nothing" {
+fn long_notebook() -> BrowserTab {
   tab = open_tab("/")
   for number in 1..=27 { feed(tab, "{number}") }
+  tab
+}
+
+test "a long notebook is split into pages, and loses nothing" {
+  tab = long_notebook()
   expect tab.count(css(".fed")) == 25
   tab.click("Next page")
   expect tab.texts(css(".fed")) == ["0002", "0001"]
+}
+
+test "choosing longer pages doesn't take the choice away" {
+  tab = long_notebook()
+  tab.type("Rows per page", "50")
+  expect tab.count(css(".fed")) == 27 and tab.is_visible("Rows per page")
 }
