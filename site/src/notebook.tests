@@ -48,3 +48,16 @@ test "choosing longer pages doesn't take the choice away" {
   tab.type("Rows per page", "50")
   expect tab.count(css(".fed")) == 27 and tab.is_visible("Rows per page")
 }
+
+test "each page size leads to each other one, and every row stays within reach" {
+  set_time_limit(120s)
+  tab = long_notebook()
+  sizes = [10, 25, 50, 100]
+  for first in sizes {
+    for second in sizes {
+      for size in [first, second] { tab.type("Rows per page", "{size}") }
+      expect tab.count(css(".fed")) == min(second, 27)
+      expect second >= 27 or tab.is_enabled("Next page")
+    }
+  }
+}
