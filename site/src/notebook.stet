@@ -50,7 +50,10 @@ pub view Notebook(on.pick: Number) {
           }
         }
       </data_table.Table>
-      if @table.page_count > 1 { <data_table.Footer table={@table}/> }
+      // The footer has the choice of page size, so it stays once that's been changed.
+      if @table.page_count > 1 or @table.page_size != data_table.Query {}.page_size {
+        <data_table.Footer table={@table}/>
+      }
     }
   </section>
 }
