@@ -76,3 +76,12 @@ test "a recipe that's written differently wins, and is shown beside the secret" 
   expect tab.texts(css(".works li")) == ["Sort up", "Subtract reverse"]
   expect tab.has_text(css(".twin"), "Yours was Swap halves, Sort up, Subtract reverse, which")
 }
+
+test "no loop is hidden behind a zoom button on a phone" {
+  tab = open_tab("/?level=gentle&no=8")
+  tab.resize(360, 740)
+  pick(tab, ["Sort down", "Subtract start", "Guess this recipe"])
+  for home in tab.bounding_boxes(css(".home")) {
+    for button in tab.bounding_boxes(css(".sky button")) { expect not home.overlaps(button) }
+  }
+}
