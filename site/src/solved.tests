@@ -85,3 +85,17 @@ test "no loop is hidden behind a zoom button on a phone" {
     for button in tab.bounding_boxes(css(".sky button")) { expect not home.overlaps(button) }
   }
 }
+
+// A disc may reach any corner, so this holds for every machine.
+test "no control lies over any part of the map, on any screen" {
+  set_time_limit(120s)
+  tab = open_tab("/")
+  solve_warm_up(tab)
+  for (across, down) in [
+    (320, 568), (360, 740), (740, 360), (800, 1100), (1280, 900), (1920, 1080),
+  ] {
+    tab.resize(across, down)
+    map = tab.bounding_box(css(".basins"))
+    for control in tab.bounding_boxes(css("button, a, input")) { expect not control.overlaps(map) }
+  }
+}
