@@ -1,8 +1,17 @@
 .sky {
+  display: grid;
+  grid-template-columns: minmax(0, 1fr);
   overflow: hidden;
   border: 1px solid var(--line);
   border-radius: 14px;
   background: var(--well);
+}
+
+/* The buttons go below the picture, since in its corner they could hide a whole basin. */
+.sky :global(.zoomable-buttons) {
+  position: static;
+  justify-content: end;
+  padding: 0.25rem 0.5rem 0.5rem;
 }
 
 .layers {
