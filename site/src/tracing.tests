@@ -60,3 +60,14 @@ test "the pointer still finds the right dot when the map is zoomed in" {
   point_at_dot(tab, 6174)
   expect tab.texts(css(".route text")) == ["6174"]
 }
+
+const map_label = "The map of all ten thousand numbers"
+
+test "the keys can find out which number a dot is" {
+  tab = open_tab("/")
+  solve_warm_up(tab)
+  tab.type("Follow a number", "6174")
+  for _ in 0..20 { tab.press_in(map_label, "a") }
+  dot = chart(survey(kaprekar)).number_near(place_of(6174).toward(0.75, 200.0))
+  expect tab.value("Follow a number") == show(dot else panic("there's no dot there"))
+}
