@@ -71,3 +71,36 @@ test "the keys can find out which number a dot is" {
   dot = chart(survey(kaprekar)).number_near(place_of(6174).toward(0.75, 200.0))
   expect tab.value("Follow a number") == show(dot else panic("there's no dot there"))
 }
+
+// Presses the keys that lead from one point toward another, and returns the point that they reach.
+fn steer(tab: BrowserTab, from: Point, to: Point, stride: F64) -> Point {
+  across = ((to.x - from.x) / stride).round().to_int_clamped(-100, 100)
+  down = ((to.y - from.y) / stride).round().to_int_clamped(-100, 100)
+  for _ in 0..across.abs() {
+    tab.press(if across < 0 { "a" } else { "d" })
+  }
+
+  for _ in 0..down.abs() {
+    tab.press(if down < 0 { "w" } else { "s" })
+  }
+
+  Point { x: from.x + stride * F64(across), y: from.y + stride * F64(down) }
+}
+
+test "the keys reach a dot on each side of the map and in each basin, as closely as a mouse" {
+  set_time_limit(120s)
+  points = chart(survey(kaprekar)).sites.map(site => site.point)
+  (rightward, downward) = (points.sorted_by(point => point.x), points.sorted_by(point => point.y))
+  target = [rightward[0], rightward[9999], downward[0], downward[9999], points[7777]][each(0..5)]
+
+  tab = open_tab("/")
+  solve_warm_up(tab)
+  tab.focus(map_label)
+  near = steer(tab, points[3524], target, 10.0)
+  for _ in 0..8 { tab.press("+") }
+  _ = steer(tab, near, target, 10.0 / 12.0)
+
+  picked = read(tab.value("Follow a number")) else panic("no number is followed")
+  expect points[picked].distance_to(target) < 1.2
+  expect tab.bounding_box(css(".route .start")).overlaps(tab.bounding_box(map_label))
+}
