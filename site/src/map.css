@@ -7,6 +7,9 @@
   background: var(--well);
 }
 
+/* The picture covers the frame's own focus ring. */
+.sky:has(:global(.zoomable-frame):focus-visible) { outline: 2px solid var(--brass) }
+
 /* The buttons go below the picture, since in its corner they could hide a whole basin. */
 .sky :global(.zoomable-buttons) {
   position: static;
@@ -32,6 +35,8 @@ svg {
   position: absolute;
   inset: 0;
 }
+
+.sight { stroke: var(--brass); stroke-width: 2.5 }
 
 .glow {
   fill: var(--loop);

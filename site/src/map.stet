@@ -1,5 +1,5 @@
 // The map of all ten thousand numbers flowing home.
-import extra/zoomable { Zoomable }
+import extra/zoomable { Zoom, Zoomable }
 import ./atlas { Atlas, core, height, width }
 import ./digits { Number, show }
 import ./geometry { Point }
@@ -10,8 +10,11 @@ import ./tracing { Route }
 
 const unfolding_ms = 2200
 
+// How far a key moves the sight while the whole map is showing.
+const stride = 10.0
+
 // `letters` has the index of each loop's letter and color. `on.hover` is given the number under the
-// mouse, and `on.pick` one that's clicked or tapped.
+// mouse, and `on.pick` one that's clicked, tapped or reached by the keys.
 pub view FlowMap(
   atlas: Atlas,
   letters: [Int],
@@ -20,6 +23,31 @@ pub view FlowMap(
   on.hover: Number?,
   on.pick: Number,
 ) {
+  var zoom = Zoom()
+
+  // The keyboard's pointer, which sets out from the traced number.
+  var sight: Point? = none
+
+  // The arrows are taken, since they pan the map.
+  fn steer(event: KeyEvent) {
+    if event.ctrl or event.alt or event.meta { return }
+    angle = match event.code {
+      "KeyW" => 0.0
+      "KeyD" => 0.25
+      "KeyS" => 0.5
+      "KeyA" => 0.75
+      else => return
+    }
+
+    event.prevent_default()
+    from = @sight else atlas.sites[traced else 0].point
+    moved = from.toward(angle, stride / @zoom.scale)
+    to = Point { x: moved.x.clamp(0.0, width), y: moved.y.clamp(0.0, height) }
+    @sight = to
+    @zoom = Zoom(scale: @zoom.scale, x: to.x / width, y: to.y / height)
+    if atlas.number_near(to) is some(number) { on.pick(number) }
+  }
+
   fn number_at(event: PointerEvent) -> Number? {
     atlas.number_near(Point {
       x: event.x * width / event.width,
@@ -27,14 +55,24 @@ pub view FlowMap(
     })
   }
 
-  <Zoomable class="sky" label="The map of all ten thousand numbers" most={12.0}>
+  <Zoomable
+    class="sky"
+    label="The map of all ten thousand numbers"
+    most={12.0}
+    zoom={edit @zoom}
+    on.keydown={steer(event)}
+    on.focusout={@sight = none}
+  >
     <div
       class="layers"
       role="presentation"
       class.flowing={time > 0.0}
       on.pointermove={if not event.touch { on.hover(number_at(event)) }}
       on.pointerleave={on.hover(none)}
-      on.click={if number_at(event) is some(number) { on.pick(number) }}
+      on.click={
+        @sight = none
+        if number_at(event) is some(number) { on.pick(number) }
+      }
     >
       <Basins atlas={atlas} letters={letters}/>
       <svg class="overlay" viewBox="0 0 {width} {height}" aria-hidden="true">
@@ -42,6 +80,13 @@ pub view FlowMap(
         if traced is some(number) { <Route atlas={atlas} number={number}/> }
         for home in 0..atlas.discs.size {
           <Home atlas={atlas} home={home} index={letters[home]}/>
+        }
+        if @sight is some(point) {
+          <path
+            class="sight"
+            d="M-14 0h9M5 0h9M0 -14v9M0 5v9"
+            transform="translate({point.svg()}) scale({1.0 / @zoom.scale})"
+          />
         }
       </svg>
     </div>

@@ -47,7 +47,8 @@ pub view Solved(secret: Recipe) {
         on.pick={@typed = show(value)}
       />
       <p class="muted key">
-        "Each dot is a number, joined to the one it turns into. The further out it lies, the more turns it takes."
+        "Each dot is a number, joined to the one it turns into. The further out it lies, the more turns it takes. "
+        "Point at one, or tab to the map and steer with W, A, S and D."
       </p>
     </div>
     <div class="readings">
