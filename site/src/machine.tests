@@ -66,3 +66,21 @@ test "a serial number keeps its secret and its spare tiles" {
 }
 
 fn names(steps: [Step]) -> Text { steps.map(step => step.name).join(" ") }
+
+// A step that was seldom a spare would give itself away by being in the tray.
+test "each step that isn't in the secret is a spare tile about as often as any other" {
+  set_time_limit(120s)
+  var unused = List.filled(Step.all.size, 0), spare = List.filled(Step.all.size, 0)
+  for serial in 1..=3000 {
+    machine = invent(:gentle, serial)
+    for step in Step.all.filter(step => not machine.secret().has(step)) {
+      unused[Int(step)] += 1
+      if machine.tray.has(step) { spare[Int(step)] += 1 }
+    }
+  }
+
+  // Four of the fourteen are drawn, and a seventh either way is about four standard deviations.
+  for at, chances in unused {
+    expect (14 * spare[at] - 4 * chances).abs() < 4 * chances / 7
+  }
+}
