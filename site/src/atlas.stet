@@ -63,7 +63,7 @@ pub fn Atlas.number_near(self, point: Point) -> Number? {
 // The outer edge of each band, from the loop's own. A crowded band gets more room.
 fn band_edges(flow: Flow, home: Size, radius: F64) -> List<F64> {
   turns = flow.courses.filter(course => course.home == home).map(course => course.turns)
-  longest = turns.max() else 0
+  longest = turns.max() else panic("no number reaches this loop")
   var edges: List<F64> = [core]
   for band in 1..=longest {
     within = F64(turns.count(taken => taken <= band)) / F64(turns.size)

@@ -32,6 +32,8 @@ pub fn pack(radii: [F64], width: F64, height: F64) -> List<Disc> {
 
 // Tries the new disc all round each of the others, and keeps the spot that needs the least frame.
 fn best_spot(placed: [Disc], radius: F64, aspect: F64) -> Disc {
+  if placed.is_empty() { return Disc { center: Point {}, radius } }
+
   var spots = List<Disc>()
   for neighbor in placed {
     for i in 0..angles_tried {
@@ -47,7 +49,7 @@ fn best_spot(placed: [Disc], radius: F64, aspect: F64) -> Disc {
     height_needed(bounds_of(placed + [spot]), aspect) + spot.center.distance_to(Point {}) / 1000.0
   })
 
-  best else Disc { center: Point {}, radius }
+  best else panic("there's always room beside the outermost disc")
 }
 
 fn bounds_of(discs: [Disc]) -> Bounds {

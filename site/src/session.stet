@@ -54,7 +54,9 @@ pub live revealed = @game.revealed(@machine)
 pub live last_miss = @game.last_miss(@machine)
 
 // The position of a clue's loop among those that have been found.
-pub fn loop_index(clue: Clue) -> Size { @loops.find(clue.fate.cycle) else @loops.size }
+pub fn loop_index(clue: Clue) -> Size {
+  @loops.find(clue.fate.cycle) else panic("the clue isn't from this game")
+}
 
 fn change(make_change: pure fn(edit Progress)) {
   name = address.name

@@ -185,3 +185,12 @@ test "the games and the place that an earlier version saved are brought across" 
   tab.click("Gentle")
   expect tab.is_visible("You worked it out")
 }
+
+test "a notebook that's emptied from elsewhere is redrawn without a fault" {
+  tab = open_tab("/")
+  for typed in ["3524", "7777"] { player.feed(tab, typed) }
+  tab.store(:local, games_key, `{"warm_up-1":{"game":{"fed":[7777]}}}`)
+  expect tab.texts(css(".verdict")) == ["7777 reaches loop A in 1 turn"]
+  tab.store(:local, games_key, none)
+  expect tab.is_visible("Waiting for a number") and tab.count(css(".fed")) == 0
+}

@@ -22,7 +22,8 @@ pub view Solved(secret: Recipe) {
 
   // The loops that the player found keep their letters, and the rest come after.
   live lettered = session.loops + @atlas.flow.cycles.filter(cycle => not session.loops.has(cycle))
-  live letters = @atlas.flow.cycles.filter_map(cycle => @lettered.find(cycle))
+  live letters =
+    @atlas.flow.cycles.map(cycle => @lettered.find(cycle) else panic("a loop has no letter"))
 
   // The guess was made from further down the page.
   task show_map { Window.scroll_to("masthead") }
