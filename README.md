@@ -12,6 +12,26 @@ been tried only in Chromium. Running it needs Node 22.15 or later, and its tests
     stet prove          # proves the claims
     stet release        # writes the site to site/dist
 
+    stet run --release slow/every_machine.stet    # invents every machine, in about five minutes
+
+## Questions for the owner
+
+1. **Should machines whose steps cancel be replaced?** In 101 Tricky and 160 Fiendish machines, two
+   or more steps together do nothing. Fiendish No. 28 subtracts the start and adds it back, which
+   leaves the secret of Gentle No. 1, and Tricky No. 82 is really one step. Another 310 can be won
+   with a shorter recipe from their trays. They're all still dealt, since replacing one would change
+   what its link means, and the clues and the win in any game that's saved for it.
+2. **Should a recipe that nearly collapses be discarded too?** Only one that sends all 10,000 numbers
+   to one place is. The worst that's dealt sends 9,000 to one place in a turn.
+3. **Should giving up keep the player's own recipe?** The secret replaces it on the bench, and the
+   dialog doesn't say so. It could be left there to compare with the opened gears.
+4. **Should the notebook still show once a machine is solved?** It stays saved, but there's no way
+   back to it, or to play that machine again.
+5. **Should a player be told when a saved game can't be read?** It starts afresh without a word, and
+   the page has no way to restore the text that's set aside.
+6. **Does a score have to be trusted by anyone else?** Editing the saved text can change the coins
+   and the peeks, and the developer tools show the secret. Stopping that would take a server.
+
 ## How to play
 
 1. **Feed** the machine a number, for 1 coin.
@@ -22,7 +42,8 @@ been tried only in Chromium. Running it needs Node 22.15 or later, and its tests
 
 Coins never run out, but spending fewer earns more stars. The warm-up is Kaprekar's recipe, which
 leads to 6174, and the three levels after it hide two, three and four steps. On the map, point at a
-dot or type a number to follow it home, zoom in, or let all the numbers flow at once.
+dot, steer to one with W, A, S and D, or type a number to follow it home. You can also zoom in, or let
+all the numbers flow at once.
 
 Games are saved in the browser. The address names the machine, so a link challenges a friend.
 
@@ -53,11 +74,12 @@ Proved, for every input:
 - **No machine hides a recipe that sends everything to one place immediately,** and every secret can
   be built from the steps on offer. Each recipe is checked for this as its machine is made. A secret
   has as many steps as its level says, and the tray is always in the same order, whatever the secret.
-- **Tricky and Fiendish machines make good puzzles.** Every step matters, there are at most eight
-  loops of at most nine numbers, the slowest number takes from 3 to 40 turns, and at least 1,000
-  numbers don't end at 0000.
-- **The game gives out the secret** only once it's solved or given up, and what it gives is the
-  secret. The page gives up only after a yes in a dialog.
+- **Tricky and Fiendish machines make good puzzles.** Leaving out any one step changes the recipe,
+  though two may cancel (question 1). There are at most eight loops of at most nine numbers, the
+  slowest number takes from 3 to 40 turns, and at least 1,000 numbers don't end at 0000.
+- **Asking a game to reveal its secret** works only once it's solved or given up, and what it gives
+  is the secret. No claim stops a new function in game.stet from giving it away. The page gives up
+  only after a yes in a dialog, and that the yes was about this machine is only tested.
 - **Checking a saved game drops a false win, or a miss that's really right,** and changes nothing
   else. That the page checks each game that it loads is only tested.
 
@@ -66,7 +88,7 @@ read a machine's secret, and only session.stet can invent a machine.
 
 Apart from giving up, the proofs stop at the files that have the rules, and say nothing of what's
 passed to those or drawn from their answers. They're about calls that return, so they don't show that
-inventing a machine ends. That was tried once by hand, for every level and serial number.
+inventing a machine ends. slow/every_machine.stet tries that for every serial number.
 
 Only tested:
 
@@ -75,13 +97,13 @@ Only tested:
   figures, and try reloading, Back, a phone's screen and random clicks. They also play whole games in
   two tabs beside a plain model, and compare two machines whose clues agree.
 - That a link keeps its machine. site/src/golden/machines.txt has 95 secrets with their spare tiles,
-  from all four levels.
+  from all four levels, and slow/every_machine.stet has a checksum of all the numbered ones.
+- That the spare tiles are a fair draw, which is tried on 3,000 gentle machines.
+- That doing what a wrong guess's report offers does show the difference.
 - That the warm-up and all 25 gentle machines make good puzzles.
 - Each level's par and number of tiles, and the figures beside the map.
-- Saving, and that a damaged game doesn't lose the others.
-- The map's layout: discs don't overlap, and each turn takes a number inward.
-
-Nothing checks that the spare tiles are a fair draw.
+- Saving, and that neither a damaged game nor another page on the same site loses the others.
+- The map's layout: discs don't overlap, no control covers them, and each turn takes a number inward.
 
 ## Choices that the brief left open
 
@@ -89,17 +111,20 @@ Nothing checks that the spare tiles are a fair draw.
 - A recipe uses each step at most once. A guess can be longer or shorter than the secret.
 - A guess that sends everything to one place is discarded as well, and costs nothing.
 - Two recipes can settle every number alike and still differ in a single turn. So that nobody is left
-  stuck, a wrong guess is told how many numbers it gets right, and given one to try.
+  stuck, a wrong guess is told how many numbers it gets right, and given one to try. If only a peek
+  could show that number going wrong and none is left, the report says so and doesn't offer to feed it.
 - Giving up shows the recipe and forfeits the stars. Guessing it then still unfolds the map.
 - There are only 25 gentle machines, so No. 26 has the secret of No. 1. The harder levels draw
-  theirs from the serial number, and may now and then repeat one.
+  theirs from the serial number, so they repeat too. Tricky has 645 different secrets, and first
+  repeats one at No. 58. Fiendish has 6,532.
+- All that's saved is under names that begin with `where-the-digits-settle/`. While nothing there can
+  be read, the page uses what earlier versions saved as `progress` and `bookmarks`. It never writes
+  to those.
 - A saved game that can't be read, or has four peeks or a number fed twice, starts afresh, and the
-  others are kept. If the saved text as a whole can't be read, they all start afresh. Either way the
-  old text is set aside in the browser's storage.
+  others are kept. If the saved text as a whole can't be read, they all start afresh, or from what
+  an earlier version saved. Either way the old text is set aside in the browser's storage.
 - A saved game with a false win goes on unsolved, and keeps its notebook and what it has spent. A saved
   recipe keeps only the steps on offer, once each.
-- The secret is worked out in the browser, so it isn't safe from the developer tools. Nor is the
-  score, since a saved game's coins are taken on trust.
 
 ## The code
 

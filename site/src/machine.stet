@@ -141,7 +141,8 @@ fn passes_quick_look(secret: [Step]) -> Bool {
   })
 }
 
-// A step that changes nothing could never be deduced.
+// A step that changes nothing could never be deduced. This misses two that cancel each other
+// (README.md, question 1).
 fn needs_every_step(secret: [Step]) -> Bool {
   secret.all(left_out => not are_same(secret, secret.filter(step => step != left_out)))
 }
