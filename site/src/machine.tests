@@ -19,6 +19,23 @@ test "poor puzzles are passed over" {
   expect not is_good_puzzle([:halve])  // Everything ends at 0000.
 }
 
+test "no part of these secrets does the same as the whole" {
+  (level, serial) = each((Level.fiendish, 28), (Level.fiendish, 100), (Level.tricky, 82))
+  machine = invent(level, serial)
+  secret = machine.secret()
+  expect (secret.size, machine.tray.size) == (if level == :tricky { (3, 8) } else { (4, 10) })
+
+  // Each bit of `kept` stands for a step, and the number with all of them set is left out.
+  for kept in 0..(1 << secret.size) - 1 {
+    var part = List<Step>()
+    for at, step in secret {
+      if (kept >> at) & 1 == 1 { part.push(step) }
+    }
+
+    expect not are_same(part, secret)
+  }
+}
+
 test "a machine is the size that its level promises, with loops that fit the page" {
   level = Level.all[each(0..Level.all.size)]
   machine = invent(level, each(1, 2, 3, 9999))
