@@ -4,7 +4,7 @@ import random
 import ./fate { fate_of }
 import ./flow { Flow, survey }
 import ./pairs { good_pairs }
-import ./recipe { Recipe, are_same, collapses, kaprekar, turned }
+import ./recipe { Recipe, are_same, collapses, is_part, kaprekar, turned }
 import ./steps { Step }
 
 // `par` is the most coins that still earn three stars.
@@ -110,7 +110,7 @@ fn draw_secret(step_count: Size, edit rng: random.Rng) -> Recipe {
 spec fn makes_good_puzzle(secret: [Step]) -> Bool {
   flow = survey(secret)
   (any number in 0..10_000 { turned(secret, number) != turned(secret, 0) })
-    and (every step in secret { matters(secret, step) })
+    and every_step_matters(secret)
     and flow.cycles.size <= 8
     and (every cycle in flow.cycles { cycle.size <= 9 })
     and (any course in flow.courses { course.turns >= 3 })
@@ -118,9 +118,13 @@ spec fn makes_good_puzzle(secret: [Step]) -> Bool {
     and flow.courses.count(course => flow.cycles[course.home] != [0]) >= 1000
 }
 
-spec fn matters(secret: [Step], left_out: Step) -> Bool {
-  rest = secret.filter(step => step != left_out)
-  any number in 0..10_000 { turned(secret, number) != turned(rest, number) }
+// No part of the secret does the same as the whole.
+spec fn every_step_matters(secret: [Step]) -> Bool {
+  every part: List<Step> {
+    if is_part(part, secret) and part.size < secret.size {
+      any number in 0..10_000 { turned(secret, number) != turned(part, number) }
+    }
+  }
 }
 
 fn is_good_puzzle(secret: [Step]) -> Bool {

@@ -44,3 +44,10 @@ pub fn collapses(recipe: [Step]) -> Bool {
 
   true
 }
+
+// Whether leaving out some of the whole's steps, or none, can leave just these, in this order.
+pub spec fn is_part(steps: [Step], whole: [Step]) -> Bool {
+  last = whole.last() else return steps.is_empty()
+  before = whole[..whole.size - 1]
+  is_part(steps, before) or (steps.last() == last and is_part(steps[..steps.size - 1], before))
+}
