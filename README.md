@@ -16,11 +16,6 @@ been tried only in Chromium. Running it needs Node 22.15 or later, and its tests
 
 ## Questions for the owner
 
-1. **Should machines whose steps cancel be replaced?** In 101 Tricky and 160 Fiendish machines, two
-   or more steps together do nothing. Fiendish No. 28 subtracts the start and adds it back, which
-   leaves the secret of Gentle No. 1, and Tricky No. 82 is really one step. Another 310 can be won
-   with a shorter recipe from their trays. They're all still dealt, since replacing one would change
-   what its link means, and the clues and the win in any game that's saved for it.
 2. **Should a recipe that nearly collapses be discarded too?** Only one that sends all 10,000 numbers
    to one place is. The worst that's dealt sends 9,000 to one place in a turn.
 3. **Should giving up keep the player's own recipe?** The secret replaces it on the bench, and the
@@ -74,9 +69,10 @@ Proved, for every input:
 - **No machine hides a recipe that sends everything to one place immediately,** and every secret can
   be built from the steps on offer. Each recipe is checked for this as its machine is made. A secret
   has as many steps as its level says, and the tray is always in the same order, whatever the secret.
-- **Tricky and Fiendish machines make good puzzles.** Leaving out any one step changes the recipe,
-  though two may cancel (question 1). There are at most eight loops of at most nine numbers, the
-  slowest number takes from 3 to 40 turns, and at least 1,000 numbers don't end at 0000.
+- **Tricky and Fiendish machines make good puzzles.** Every step matters: leaving out one or more,
+  with the rest in order, changes the turn of some number. There are at most eight loops of at most
+  nine numbers, the slowest number takes from 3 to 40 turns, and at least 1,000 numbers don't end at
+  0000.
 - **Asking a game to reveal its secret** works only once it's solved or given up, and what it gives
   is the secret. No claim stops a new function in game.stet from giving it away. The page gives up
   only after a yes in a dialog, and that the yes was about this machine is only tested.
@@ -96,8 +92,8 @@ Only tested:
   waits for a right guess. Page tests read back the notebook, the bench, the ring, the map and its
   figures, and try reloading, Back, a phone's screen and random clicks. They also play whole games in
   two tabs beside a plain model, and compare two machines whose clues agree.
-- That a link keeps its machine. site/src/golden/machines.txt has 95 secrets with their spare tiles,
-  from all four levels, and slow/every_machine.stet has a checksum of all the numbered ones.
+- That a link keeps its machine. site/src/golden/machines.txt has 99 secrets with their spare tiles,
+  from all four levels, and slow/every_machine.stet has checksums of all the numbered ones.
 - That the spare tiles are a fair draw, which is tried on 3,000 gentle machines.
 - That doing what a wrong guess's report offers does show the difference.
 - That the warm-up and all 25 gentle machines make good puzzles.
@@ -115,8 +111,12 @@ Only tested:
   could show that number going wrong and none is left, the report says so and doesn't offer to feed it.
 - Giving up shows the recipe and forfeits the stars. Guessing it then still unfolds the map.
 - There are only 25 gentle machines, so No. 26 has the secret of No. 1. The harder levels draw
-  theirs from the serial number, so they repeat too. Tricky has 645 different secrets, and first
-  repeats one at No. 58. Fiendish has 6,532.
+  theirs from the serial number, so they repeat too. Tricky has 638 different secrets, and first
+  repeats one at No. 58. Fiendish has 6,470.
+- A shorter recipe that isn't a part of the secret may still win, which is a fair find. Tricky
+  No. 358 is Reverse, Add start, Subtract reverse, and Add reverse, Subtract reverse wins it.
+- 101 Tricky and 160 Fiendish machines, listed in replaced.stet, had another secret in earlier
+  versions. Every other link opens the machine that it always did.
 - All that's saved is under names that begin with `where-the-digits-settle/`. While nothing there can
   be read, the page uses what earlier versions saved as `progress` and `bookmarks`. It never writes
   to those.
@@ -133,7 +133,7 @@ site/src/proofs.
 
 | Part | Files |
 |-|-|
-| The rules, with the claims | digits, steps, recipe, fate, flow, machine, pairs, clue, game, miss |
+| The rules, with the claims | digits, steps, recipe, fate, flow, machine, pairs, replaced, clue, game, miss |
 | The map's geometry | geometry, packing, atlas, strokes, tide |
 | The state | address, session |
 | Working a machine out | workshop, cabinet, gears, loops, notebook, bench, guessing |

@@ -90,3 +90,11 @@ test "no clue ever rules out the secret itself" (numbers: List<Number>) {
   for clue in unpeeked { game.peek(clue) }
   for clue in game.clues(machine) { expect clue.compare(machine.secret()) == :fits }
 }
+
+test "a shorter recipe that isn't a part of the secret is a fair find" {
+  machine = invent(:tricky, 358)
+  expect machine.secret() == [:reverse, :add_start, :take_reverse]
+  var game = Game()
+  game.guess(machine, [:add_reverse, :take_reverse])
+  expect game.is_solved()
+}

@@ -4,7 +4,7 @@ import random
 import ./fate { fate_of }
 import ./flow { Flow, survey }
 import ./pairs { good_pairs }
-import ./recipe { Recipe, are_same, collapses, is_part, kaprekar, turned }
+import ./recipe { Recipe, are_same, collapses, is_part, kaprekar, parts, turned }
 import ./steps { Step }
 
 // `par` is the most coins that still earn three stars.
@@ -145,10 +145,9 @@ fn passes_quick_look(secret: [Step]) -> Bool {
   })
 }
 
-// A step that changes nothing could never be deduced. This misses two that cancel each other
-// (README.md, question 1).
+// A step that changes nothing, or steps that cancel, could never be deduced.
 fn needs_every_step(secret: [Step]) -> Bool {
-  secret.all(left_out => not are_same(secret, secret.filter(step => step != left_out)))
+  parts(secret).all(part => part.size >= secret.size or not are_same(secret, part))
 }
 
 // Nearly everything ending at 0000 would leave too little to go on.

@@ -14,6 +14,7 @@ test "a recipe that the tray can't build is discarded" {
 test "poor puzzles are passed over" {
   expect is_good_puzzle(kaprekar) and is_good_puzzle([:take_reverse, :sort_up])
   expect not is_good_puzzle([:reverse, :sort_up, :take_reverse])  // The sort undoes the reverse.
+  expect not is_good_puzzle([:take_reverse, :add_start, :take_start])  // The last two cancel.
   expect not is_good_puzzle([:rotate, :nudge])  // Every number is in a loop already.
   expect not is_good_puzzle([:flip, :add_start])  // Everything goes straight to 9999.
   expect not is_good_puzzle([:halve])  // Everything ends at 0000.
@@ -66,12 +67,12 @@ test "a serial number keeps its machine" {
   expect invent(:fiendish, 2).secret() == [:multiply_halves, :double, :take_reverse, :add_reverse]
 }
 
-// Each line is "level serial: secret | spare tiles", as the page first dealt them. Never remake it.
+// Each line is "level serial: secret | spare tiles". Never remake it.
 const dealt: Str = embed "golden/machines.txt"
 
 test "a serial number keeps its secret and its spare tiles" {
   set_time_limit(120s)
-  expect dealt.lines().size == 95
+  expect dealt.lines().size == 99
   for line in dealt.lines() {
     words = line.cut(':').0.words().list()
     level = Level.from_name(words[0]) else panic("that isn't a level")

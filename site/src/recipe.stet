@@ -51,3 +51,12 @@ pub spec fn is_part(steps: [Step], whole: [Step]) -> Bool {
   before = whole[..whole.size - 1]
   is_part(steps, before) or (steps.last() == last and is_part(steps[..steps.size - 1], before))
 }
+
+// Every part of a recipe, from none of it to all of it.
+pub fn parts(whole: [Step]) -> List<Recipe> {
+  claim every steps: List<Step> { result.has(steps) == is_part(steps, whole) }
+
+  last = whole.last() else return [[]]
+  without_last = parts(whole[..whole.size - 1])
+  without_last + without_last.map(part => part + [last])
+}

@@ -30,3 +30,16 @@ test "a recipe collapses only if its first turn sends everything to one place" {
   // Everything ends at 0000, but not at once.
   expect not collapses([:halve])
 }
+
+test "a recipe's parts leave out any of its steps, and keep the rest in order" {
+  expect parts([:halve, :flip, :gaps]) == [
+    [],
+    [:halve],
+    [:flip],
+    [:halve, :flip],
+    [:gaps],
+    [:halve, :gaps],
+    [:flip, :gaps],
+    [:halve, :flip, :gaps],
+  ]
+}

@@ -57,7 +57,10 @@ tricky 27: halve take_reverse gaps | reverse nudge take_start add_digits double
 tricky 28: gaps add_reverse halve | sort_up flip add_start take_start double
 tricky 29: swap_halves take_start gaps | rotate sort_up flip add_start add_digits
 tricky 30: add_digits add_reverse gaps | sort_up flip take_reverse take_start double
+tricky 82: halve add_start add_reverse | rotate sort_down flip take_reverse add_digits
+tricky 83: rotate add_reverse halve | swap_halves flip nudge take_reverse take_start
 tricky 256: add_reverse add_start sort_up | reverse rotate sort_down gaps take_start
+tricky 358: reverse add_start take_reverse | swap_halves sort_up gaps add_reverse halve
 tricky 1000: add_digits gaps take_reverse | reverse sort_up flip nudge add_start
 tricky 9999: add_digits take_reverse sort_up | nudge add_reverse take_start double multiply_halves
 fiendish 1: sort_up nudge take_start multiply_halves | rotate swap_halves sort_down flip add_reverse double
@@ -87,9 +90,10 @@ fiendish 24: sort_up swap_halves double take_reverse | reverse rotate flip gaps 
 fiendish 25: sort_up gaps nudge add_reverse | rotate sort_down take_start add_digits double multiply_halves
 fiendish 26: take_reverse sort_up flip swap_halves | sort_down nudge add_reverse add_start double multiply_halves
 fiendish 27: flip multiply_halves swap_halves add_reverse | reverse sort_down gaps take_start add_digits double
-fiendish 28: take_start add_start take_reverse rotate | reverse swap_halves nudge add_reverse add_digits double
+fiendish 28: rotate halve multiply_halves take_reverse | reverse swap_halves flip add_start add_digits double
 fiendish 29: nudge sort_up double swap_halves | rotate sort_down take_reverse take_start add_digits halve
 fiendish 30: add_reverse halve multiply_halves reverse | rotate sort_up nudge gaps take_reverse add_digits
+fiendish 100: gaps take_reverse sort_up reverse | rotate swap_halves add_reverse add_start double multiply_halves
 fiendish 256: take_reverse halve rotate nudge | reverse sort_up add_reverse add_start take_start add_digits
 fiendish 1000: add_digits rotate add_reverse multiply_halves | reverse sort_up flip gaps double halve
 fiendish 9999: double flip sort_up swap_halves | reverse add_reverse take_reverse take_start add_digits halve
