@@ -99,6 +99,7 @@ Only tested:
 - That the warm-up and all 25 gentle machines make good puzzles.
 - Each level's par and number of tiles, and the figures beside the map.
 - Saving, and that neither a damaged game nor another page on the same site loses the others.
+- That a replaced machine's old game starts afresh, and the line that says so.
 - The map's layout: discs don't overlap, no control covers them, and each turn takes a number inward.
 
 ## Choices that the brief left open
@@ -116,7 +117,12 @@ Only tested:
 - A shorter recipe that isn't a part of the secret may still win, which is a fair find. Tricky
   No. 358 is Reverse, Add start, Subtract reverse, and Add reverse, Subtract reverse wins it.
 - 101 Tricky and 160 Fiendish machines, listed in replaced.stet, had another secret in earlier
-  versions. Every other link opens the machine that it always did.
+  versions. Every other link opens the machine that it always did, with its saved game.
+- Clues, coins and wins from one secret are never shown against another. So a game that an earlier
+  version saved for one of the 261 starts afresh, even if it was solved or given up, and new games
+  for them are saved under other names. A player who had such a game is told that the machine was
+  replaced, until they feed it or pick a step, which deletes the old game. Giving up leaves that line
+  there, but the solved screen doesn't have it.
 - All that's saved is under names that begin with `where-the-digits-settle/`. While nothing there can
   be read, the page uses what earlier versions saved as `progress` and `bookmarks`. It never writes
   to those.

@@ -1,4 +1,4 @@
-// The rules, for a player.
+// The rules, for a player, and the notes above a machine.
 import icons { Icon }
 import widgets/dialog
 import ./address
@@ -72,6 +72,15 @@ pub view WarmUpNote() {
       <b>"Start with a famous one. "</b>
       "Sort a number's digits both ways and subtract, over and over, and you'll nearly always reach 6174. "
       "That's what this machine does. Feed it a few numbers, then build its recipe from two steps."
+    </p>
+  }
+}
+
+pub view ReplacedNote() {
+  if session.has_outdated_game {
+    <p class="note">
+      <b>"This machine was replaced. "</b>
+      "Some steps of its old secret cancelled out. It has a new secret, so your game starts afresh."
     </p>
   }
 }

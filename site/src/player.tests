@@ -1,7 +1,17 @@
 // What a player does, for the page tests to share.
-import test_tabs { BrowserTab }
+import test_tabs { BrowserTab, open_blank_tab }
 
 pub const games_key = "where-the-digits-settle/progress"
+
+// Opens a machine with this text in storage, which an old version or a person could have written.
+pub fn open_saved(address: Str, text: Str, key: Str = games_key) -> BrowserTab {
+  tab = open_blank_tab()
+  tab.store(:local, key, text)
+  tab.visit(address)
+  tab
+}
+
+pub const solved_gentle = `"gentle-1":{"game":{"fed":[1234],"answer":["take_reverse","rotate"]}}`
 
 pub fn feed(tab: BrowserTab, typed: Str) {
   tab.type("A number to feed", typed)

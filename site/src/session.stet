@@ -7,6 +7,7 @@ import ./digits { Number }
 import ./game { Game }
 import ./machine { invent }
 import ./recipe { Recipe }
+import ./replaced { was_replaced }
 import ./steps { Step }
 
 // `draft` is the recipe that the player is building.
@@ -21,7 +22,15 @@ live earlier = storage.slot("progress", Map<Text, Progress>(), from_text: read_e
 live saved =
   storage.slot("where-the-digits-settle/progress", @earlier.value, from_text: read_entries)
 
-live progress = @saved.value.get(address.name) else Progress {}
+// A replaced machine's entry has a new name, so that no version of the page, even in a tab that was
+// left open, shows a game against a secret that it wasn't about.
+live is_replaced = was_replaced(address.level, address.serial)
+live entry_name = if @is_replaced { "{address.name}-replacement" } else { address.name }
+
+live progress = @saved.value.get(@entry_name) else Progress {}
+
+// Whether there's still a game that was about this machine's earlier secret.
+pub live has_outdated_game = @is_replaced and @saved.value.has(address.name)
 
 // `decode_saved` has the compiler go on checking that old games can be read.
 fn read_entries(text: Str) -> Map<Text, Progress>? {
@@ -59,8 +68,13 @@ pub fn loop_index(clue: Clue) -> Size {
 }
 
 fn change(make_change: pure fn(edit Progress)) {
-  name = address.name
+  name = @entry_name
   @saved.change(all => make_change(edit all.get_or_insert(name, Progress {})))
+}
+
+fn drop_outdated_game() {
+  name = address.name
+  if @has_outdated_game { @saved.change(all => _ = all.swap_remove(name)) }
 }
 
 // A move is made on the newest saved game, which another tab may have written, so that's checked
@@ -73,7 +87,10 @@ fn play(make_move: pure fn(edit Game)) {
   })
 }
 
-pub fn feed(number: Number) { play(it => it.feed(number)) }
+pub fn feed(number: Number) {
+  play(it => it.feed(number))
+  drop_outdated_game()
+}
 
 pub fn peek(clue: Clue) { play(it => it.peek(clue)) }
 
@@ -92,4 +109,5 @@ pub fn set_draft(steps: [Step]) { change(it => it.draft = steps) }
 
 pub fn toggle(step: Step) {
   set_draft(if @draft.has(step) { @draft.filter(other => other != step) } else { @draft + [step] })
+  drop_outdated_game()
 }

@@ -1,5 +1,5 @@
 import test_tabs { BrowserTab, css, open_blank_tab, open_tab }
-import ./player { games_key, pick }
+import ./player { games_key, open_saved, pick, solved_gentle }
 
 with test_tabs
 
@@ -44,16 +44,6 @@ test "two machines whose clues agree look just the same, until a peek" {
   expect all_that_shows(one) != all_that_shows(other)
   expect one.texts(css(".peeked")) == ["→ 0120"] and other.texts(css(".peeked")) == ["→ 0160"]
 }
-
-// Opens a machine with this text in storage, which an old version or a person could have written.
-fn open_saved(address: Str, text: Str) -> BrowserTab {
-  tab = open_blank_tab()
-  tab.store(:local, games_key, text)
-  tab.visit(address)
-  tab
-}
-
-const solved_gentle = `"gentle-1":{"game":{"fed":[1234],"answer":["take_reverse","rotate"]}}`
 
 test "a damaged game starts afresh, and the others are kept" {
   damaged = each(

@@ -2,7 +2,7 @@
 import ./bench { Bench }
 import ./cabinet { Cabinet }
 import ./digits { Number, show }
-import ./help { WarmUpNote }
+import ./help { ReplacedNote, WarmUpNote }
 import ./notebook { Notebook }
 import ./session
 
@@ -19,6 +19,7 @@ pub view Workshop() {
   }
 
   <WarmUpNote/>
+  <ReplacedNote/>
   <div class="desk">
     <div class="evidence">
       <Cabinet shown={@shown} on.feed={feed(value)}/>
