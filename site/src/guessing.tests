@@ -82,6 +82,24 @@ test "giving up asks first, then shows the recipe and forfeits the stars" {
   expect tab.count(css(".solved")) == 1 and tab.count(css(".earned")) == 0
 }
 
+const way_to_map = "Guessing the revealed recipe unfolds the map."
+
+test "giving up says that it replaces the player's recipe, and then how to reach the map" {
+  tab = open_tab("/?level=gentle&no=1")
+  pick(tab, ["Double", "Give up"])
+  expect tab.has_text(css("dialog"), "The secret will replace your recipe")
+  tab.click("Keep trying")
+  expect tab.texts(css(".step b")) == ["Double"] and not tab.is_visible(way_to_map)
+
+  pick(tab, ["Give up", "Break them"])
+  expect tab.texts(css(".step b")) == ["Subtract reverse", "Rotate"]
+  expect tab.texts(css(".advice")) == [way_to_map]
+  tab.reload()
+  expect tab.texts(css(".advice")) == [way_to_map]
+  tab.click("Guess this recipe")
+  expect tab.count(css(".basins")) == 1 and tab.count(css(".earned")) == 0
+}
+
 test "a recipe that fits every clue can still be wrong, and a peek shows where" {
   // This machine takes digit gaps and nudges them. Rotating first changes no number's fate.
   tab = open_tab("/?level=gentle&no=14")
