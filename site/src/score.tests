@@ -25,12 +25,15 @@ table Attempt    | tiles: Str                             | effect: Str {
   right          | "Swap halves,Sort up,Subtract reverse" | "secret"
 }
 
-type Move = feed(Sample) | peek(Sample) | guess(Attempt) | give_up | reload | change_tabs
+const secret = "Sort up,Subtract reverse"
+
+type Move = feed(Sample) | peek(Sample) | guess(Attempt) | clear | give_up | reload | change_tabs
 
 data Model {
   fed: List<Sample> = [],
   peeked: List<Sample> = [],
   wrong: List<Text> = [],
+  bench: Text = "",
   has_given_up: Bool = false,
   is_solved: Bool = false,
 }
@@ -53,14 +56,24 @@ fn make_move(tab: BrowserTab, edit model: Model, move: Move) {
     :guess(attempt) => {
       if not tab.is_disabled("Clear") { tab.click("Clear") }
       pick(tab, attempt.tiles.split(',').list())
+      model.bench = attempt.tiles
       expect tab.is_disabled("Guess this recipe") == model.wrong.has(attempt.effect)
       if model.wrong.has(attempt.effect) { return }
       tab.click("Guess this recipe")
       if attempt == :right { model.is_solved = true } else { model.wrong.push(attempt.effect) }
     }
+    :clear => {
+      if not tab.is_disabled("Clear") { tab.click("Clear") }
+      model.bench = ""
+    }
     :give_up => {
       expect tab.is_visible("Give up") == not model.has_given_up
-      if not model.has_given_up { pick(tab, ["Give up", "Break them"]) }
+      if model.has_given_up { return }
+      tab.click("Give up")
+
+      // The bench keeps what the player put there, unless they've agreed to lose it.
+      if tab.has_text(css("dialog"), "replace your recipe") { model.bench = secret }
+      tab.click("Break them")
       model.has_given_up = true
     }
     :reload => tab.reload()
@@ -76,12 +89,14 @@ fn compare(tab: BrowserTab, model: Model) {
   expect tab.count(css(".basins")) == (if model.is_solved { 1 } else { 0 })
 
   is_open = model.is_solved or model.has_given_up
-  expect tab.texts(css(".works li")).join(",")
-    == (if is_open { "Sort up,Subtract reverse" } else { "sealed,sealed" })
+  expect tab.texts(css(".works li")).join(",") == (if is_open { secret } else { "sealed,sealed" })
   if model.is_solved {
     expect tab.is_visible(if model.has_given_up { "Seals broken" } else { "You worked it out" })
     return
   }
+
+  expect tab.texts(css(".step b")).join(",") == model.bench
+  expect tab.has_text(css(".bench"), "revealed recipe unfolds the map") == model.has_given_up
 
   newest_first = model.fed.reversed()
   known = newest_first.filter(sample => sample == :looping or model.peeked.has(sample))
@@ -125,7 +140,7 @@ test "a long game agrees with the model, at par, at twice par and beyond" {
     :feed(:first), :feed(:second), :feed(:third), :feed(:fourth), :feed(:looping), :peek(:looping),
     :peek(:first), :change_tabs, :guess(:flip_then_swap), :guess(:swap_then_flip), :peek(:second),
     :reload, :guess(:flip), :change_tabs, :peek(:third), :peek(:fourth), :guess(:add),
-    :guess(:backward), :give_up, :give_up, :guess(:right),
+    :guess(:backward), :give_up, :give_up, :guess(:flip), :clear, :reload, :guess(:right),
   ])
 }
 
