@@ -18,8 +18,6 @@ been tried only in Chromium. Running it needs Node 22.15 or later, and its tests
 
 2. **Should a recipe that nearly collapses be discarded too?** Only one that sends all 10,000 numbers
    to one place is. The worst that's dealt sends 9,000 to one place in a turn.
-3. **Should giving up keep the player's own recipe?** The secret replaces it on the bench, and the
-   dialog doesn't say so. It could be left there to compare with the opened gears.
 4. **Should the notebook still show once a machine is solved?** It stays saved, but there's no way
    back to it, or to play that machine again.
 5. **Should a player be told when a saved game can't be read?** It starts afresh without a word, and
@@ -110,7 +108,9 @@ Only tested:
 - Two recipes can settle every number alike and still differ in a single turn. So that nobody is left
   stuck, a wrong guess is told how many numbers it gets right, and given one to try. If only a peek
   could show that number going wrong and none is left, the report says so and doesn't offer to feed it.
-- Giving up shows the recipe and forfeits the stars. Guessing it then still unfolds the map.
+- Giving up forfeits the stars and puts the secret on the bench, and its dialog says that this replaces
+  the player's recipe. Guessing the secret still unfolds the map. The bench says so until then, and
+  gives its usual advice as well once the recipe has been edited.
 - There are only 25 gentle machines, so No. 26 has the secret of No. 1. The harder levels draw
   theirs from the serial number, so they repeat too. Tricky has 638 different secrets, and first
   repeats one at No. 58. Fiendish has 6,470.

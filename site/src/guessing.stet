@@ -27,8 +27,8 @@ live advice = if session.draft.is_empty() {
 action give_up() {
   skip if running
 
-  detail =
-    "You'll see the recipe and can still unfold the map, but this machine will earn no stars."
+  detail = "The secret will replace your recipe on the bench. "
+    + "You can still unfold the map, but this machine will earn no stars."
   is_sure = await dialog.confirm(
     "Break the seals?",
     detail: detail,
@@ -41,7 +41,13 @@ action give_up() {
 
 pub view Guessing(on.feed: Number) {
   <div class="guessing">
-    <p class="advice" role="status">{@advice}</p>
+    <div role="status">
+      // The secret itself needs no checking against the clues.
+      if session.revealed != session.draft { <p class="advice">{@advice}</p> }
+      if session.game.has_given_up {
+        <p class="advice">"Guessing the revealed recipe unfolds the map."</p>
+      }
+    </div>
     <button
       class="primary"
       disabled={session.draft.is_empty() or @is_collapsing or @is_ruled_out}

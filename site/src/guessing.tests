@@ -100,6 +100,13 @@ test "giving up says that it replaces the player's recipe, and then how to reach
   expect tab.count(css(".basins")) == 1 and tab.count(css(".earned")) == 0
 }
 
+test "an edit after giving up gets the usual advice, beside the way to the map" {
+  tab = open_tab("/")
+  pick(tab, ["Give up", "Break them", "Clear", "Subtract reverse", "Guess this recipe"])
+  expect tab.texts(css(".advice")) == ["You've ruled this one out.", way_to_map]
+  expect tab.texts(css(".spent")) == ["5 spent"]
+}
+
 test "a recipe that fits every clue can still be wrong, and a peek shows where" {
   // This machine takes digit gaps and nudges them. Rotating first changes no number's fate.
   tab = open_tab("/?level=gentle&no=14")
