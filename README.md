@@ -20,8 +20,6 @@ been tried only in Chromium. Running it needs Node 22.15 or later, and its tests
    to one place is. The worst that's dealt sends 9,000 to one place in a turn.
 4. **Should the notebook still show once a machine is solved?** It stays saved, but there's no way
    back to it, or to play that machine again.
-5. **Should a player be told when a saved game can't be read?** It starts afresh without a word, and
-   the page has no way to restore the text that's set aside.
 6. **Does a score have to be trusted by anyone else?** Editing the saved text can change the coins
    and the peeks, and the developer tools show the secret. Stopping that would take a server.
 
@@ -98,6 +96,7 @@ Only tested:
 - Each level's par and number of tiles, and the figures beside the map.
 - Saving, and that neither a damaged game nor another page on the same site loses the others.
 - That a replaced machine's old game starts afresh, and the line that says so.
+- The line about a game that can't be read, which is tried on five kinds of damage.
 - The map's layout: discs don't overlap, no control covers them, and each turn takes a number inward.
 
 ## Choices that the brief left open
@@ -128,7 +127,13 @@ Only tested:
   to those.
 - A saved game that can't be read, or has four peeks or a number fed twice, starts afresh, and the
   others are kept. If the saved text as a whole can't be read, they all start afresh, or from what
-  an earlier version saved. Either way the old text is set aside in the browser's storage.
+  an earlier version saved. Either way the old text is set aside in the browser's storage, and the
+  page offers no way to restore it.
+- A line on every machine's page then says that a game, or the whole text, couldn't be read. It stays
+  through moves and reloads until it's dismissed, and doesn't return for the same damage. Damage that
+  comes after the next save is new, even if it looks the same. Under `progress`, which another page
+  may use, only text that names a machine counts. A field that the page doesn't know is skipped
+  without a word, since a later version could have saved it.
 - A saved game with a false win goes on unsolved, and keeps its notebook and what it has spent. A saved
   recipe keeps only the steps on offer, once each.
 
@@ -141,11 +146,12 @@ site/src/proofs.
 |-|-|
 | The rules, with the claims | digits, steps, recipe, fate, flow, machine, pairs, replaced, clue, game, miss |
 | The map's geometry | geometry, packing, atlas, strokes, tide |
-| The state | address, session |
+| The state | address, session, damage |
 | Working a machine out | workshop, cabinet, gears, loops, notebook, bench, guessing |
 | The solved machine | solved, map, tracing, playback |
 | The frame | app, masthead, score, help |
 
 The page uses Stet's look, icons, dialog, tooltips, data_table, sortable and zoomable. It leaves out
 widgets/tabs, since the levels are links to addresses, and widgets/toasts, since the report on a
-wrong guess has to stay in view.
+wrong guess has to stay in view, and the line about a damaged game has to outlast a reload and go
+from every tab at once.

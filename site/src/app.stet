@@ -3,6 +3,7 @@ import widgets/dialog
 import widgets/tooltips
 import ./address
 import ./game { Game }
+import ./help { DamageNote }
 import ./masthead { Masthead }
 import ./session
 import ./solved { Solved }
@@ -18,6 +19,7 @@ claim never uses Game.give_up except [session.give_up]
 view Page() {
   <div class="page">
     <Masthead/>
+    <DamageNote/>
     <main key={address.name}>
       if session.game.is_solved() and session.revealed is some(secret) {
         <Solved secret={secret}/>

@@ -37,6 +37,89 @@ test "nothing is reported on a first visit, or when all the games can be read" {
   expect not warns(tab)
 }
 
+test "a report outlasts moves and reloads until it's dismissed, in every tab" {
+  key = each(games_key, "progress")
+  tab = open_saved("/", each(cut_short, "\{{fed_twice}}"), key: key)
+  other = open_tab("/?level=gentle&no=2")
+  feed(tab, "3524")
+  feed(other, "1")
+  tab.reload()
+  expect warns(tab) and warns(other)
+
+  other.click("Dismiss")
+  expect not warns(tab) and not warns(other)
+  feed(tab, "1")
+  tab.reload()
+  expect not warns(tab) and tab.texts(css(".fed")) == ["0001", "3524"]
+}
+
+test "dismissing changes no saved game, and a move doesn't bring the report back" {
+  (text, key) = (each(cut_short, "\{{fed_twice}}"), each(games_key, "progress"))
+  tab = open_saved("/", text, key: key)
+  tab.click("Dismiss")
+  tab.reload()
+  expect not warns(tab) and tab.stored(:local, key) == text
+  feed(tab, "3524")
+  tab.reload()
+  expect not warns(tab)
+}
+
+test "a dismissal covers the same damage beside other games, and no new damage" {
+  tab = open_saved("/", "\{{fed_twice}}")
+  tab.click("Dismiss")
+  tab.store(:local, games_key, "\{{solved_gentle},{fed_twice}}")
+  expect not warns(tab)
+
+  tab.store(:local, games_key, `{"gentle-2":7}`)
+  expect tab.is_visible("A saved game couldn't be read, so it starts afresh.")
+  tab.click("Dismiss")
+  tab.store(:local, games_key, `{"gentle-2":7,"gentle-3":7}`)
+  expect tab.is_visible("2 saved games couldn't be read, so they start afresh.")
+}
+
+test "losing the games that were saved since a dismissal is new damage, though it looks the same" {
+  tab = open_saved("/", cut_short)
+  tab.click("Dismiss")
+  feed(tab, "3524")
+  tab.store(:local, games_key, cut_short)
+  expect warns(tab)
+}
+
+test "damage that a tab first meets as it saves is reported" {
+  tab = open_tab("/")
+  feed(tab, "1")
+  tab.store(:local, games_key, "\{{fed_twice}}", is_heard: false)
+  feed(tab, "2")
+  expect tab.texts(css(".fed")) == ["0002"] and warns(tab)
+}
+
+test "a report can be dismissed when nothing can be saved" {
+  tab = open_saved("/", cut_short)
+  tab.set_storage_full(true)
+  if each(false, true) { feed(tab, "1") }
+  tab.click(css(".damage button"))  // Stet's notice of the failed save has a Dismiss too.
+  feed(tab, "3524")
+  expect not warns(tab) and tab.texts(css(".fed")).has("3524")
+}
+
+test "what another page saved as progress isn't taken for a damaged game" {
+  text = each(`{"chapter":3}`, "chapter 3", "[1]", "\{\"chapter\":3,{solved_gentle}}")
+  expect not warns(open_saved("/", text, key: "progress"))
+}
+
+test "damage under the earlier name isn't reported once the games are read from the new one" {
+  tab = open_saved("/", "\{{solved_gentle}}")
+  tab.store(:local, "progress", cut_short)
+  tab.reload()
+  expect not warns(tab)
+}
+
+test "a game that's read in spite of a false win or an unknown field isn't reported" {
+  entry = each(`{"game":{"fed":[12],"answer":["double"]}}`, `{"game":{"fed":[12]},"later":1}`)
+  tab = open_saved("/", "\{\"warm_up-1\":{entry}}")
+  expect tab.texts(css(".fed")) == ["0012"] and not warns(tab)
+}
+
 // Each of these games has 12 coins spent.
 const played_levels: List<Str> = ["warm_up", "gentle", "tricky"]
 const played = `{"game":{"fed":[12,34],"peeked":[12]},"draft":["rotate"]}`

@@ -29,3 +29,13 @@ dd { margin: 0 }
   border-radius: 10px;
   background: color-mix(in srgb, var(--brass) 10%, transparent);
 }
+
+.damage {
+  display: flex;
+  gap: 1rem;
+  align-items: center;
+  justify-content: space-between;
+  background: color-mix(in srgb, var(--bad) 12%, transparent);
+}
+
+.damage button { flex: none }

@@ -84,3 +84,18 @@ pub view ReplacedNote() {
     </p>
   }
 }
+
+pub view DamageNote() {
+  if session.damage_to_report is some(damage) {
+    <div class="note damage" role="alert">
+      <p>
+        match damage {
+          :games(1, _) => "A saved game couldn't be read, so it starts afresh."
+          :games(count, _) => "{count.with_commas()} saved games couldn't be read, so they start afresh."
+          :whole_text(_) => "Your saved games couldn't be read, so your progress may be missing."
+        }
+      </p>
+      <button class="small ghost" on.click={session.dismiss_damage()}>"Dismiss"</button>
+    </div>
+  }
+}

@@ -3,6 +3,7 @@ import json { Json }
 import storage
 import ./address
 import ./clue { Clue, loops_found }
+import ./damage { Warning, damage_in }
 import ./digits { Number }
 import ./game { Game }
 import ./machine { invent }
@@ -14,13 +15,16 @@ import ./steps { Step }
 data Progress { game: Game = Game(), draft: Recipe = [] }
 Progress is Json
 
+const saved_key = "where-the-digits-settle/progress"
+
 // Earlier versions saved under a name that another page on the site could use too. That's only
 // read, and the first move brings its games across.
-live earlier = storage.slot("progress", Map<Text, Progress>(), from_text: read_entries)
+const earlier_key = "progress"
+
+live earlier = storage.slot(earlier_key, Map<Text, Progress>(), from_text: read_entries)
 
 // Each machine that's been touched has an entry, under its name.
-live saved =
-  storage.slot("where-the-digits-settle/progress", @earlier.value, from_text: read_entries)
+live saved = storage.slot(saved_key, @earlier.value, from_text: read_entries)
 
 // A replaced machine's entry has a new name, so that no version of the page, even in a tab that was
 // left open, shows a game against a secret that it wasn't about.
@@ -41,11 +45,31 @@ fn read_entries(text: Str) -> Map<Text, Progress>? {
 fn salvage(text: Str) -> Map<Text, Progress>? {
   var entries = Map<Text, Progress>()
   for name, raw in try json.try_decode<Map<Text, json.RawJson>>(text) {
-    if json.try_decode<Progress>(raw.text()) is some(entry) { entries[name] = entry }
+    if read_entry(raw.text()) is some(entry) { entries[name] = entry }
   }
 
   entries
 }
+
+fn read_entry(text: Str) -> Progress? { json.try_decode<Progress>(text) }
+
+// The same two texts as they stand, with whatever `read_entries` leaves out. They're only read.
+live earlier_text = storage.slot(earlier_key, "", from_text: as_written)
+live saved_text = storage.slot(saved_key, "", from_text: as_written)
+
+fn as_written(text: Str) -> Text? { text }
+
+live damage = damage_in(
+  @saved_text.found else @earlier_text.value,
+  is_shared: @saved_text.found is none,
+  can_read: entry => read_entry(entry) is not none,
+)
+
+live warning = storage.slot("where-the-digits-settle/warning", Warning {})
+
+pub live damage_to_report = @warning.value.due(@damage)
+
+pub fn dismiss_damage() { @warning.set(Warning { dismissed: @damage }) }
 
 // The machine is private to this file, and package.stet lets no other file make one. So a view
 // can't show more of it than the game allows.
@@ -67,14 +91,24 @@ pub fn loop_index(clue: Clue) -> Size {
   @loops.find(clue.fate.cycle) else panic("the clue isn't from this game")
 }
 
+// A save sets any damage aside, so a report that hasn't been dismissed is kept for the player.
+fn save(make_change: pure fn(edit Map<Text, Progress>)) {
+  @saved_text.read_again()
+  (before, due) = (@damage, @damage_to_report)
+  @saved.change(make_change)
+  if before is none { return }
+  @saved_text.read_again()
+  if @damage is none { @warning.set(Warning { set_aside: due }) }
+}
+
 fn change(make_change: pure fn(edit Progress)) {
   name = @entry_name
-  @saved.change(all => make_change(edit all.get_or_insert(name, Progress {})))
+  save(all => make_change(edit all.get_or_insert(name, Progress {})))
 }
 
 fn drop_outdated_game() {
   name = address.name
-  if @has_outdated_game { @saved.change(all => _ = all.swap_remove(name)) }
+  if @has_outdated_game { save(all => _ = all.swap_remove(name)) }
 }
 
 // A move is made on the newest saved game, which another tab may have written, so that's checked
