@@ -6,9 +6,10 @@ unfolds a map of all ten thousand numbers flowing home.
 
 It's a web page in HTML and SVG, written in Stet. Stet's pages are experimental, and this one has
 been tried only in Chromium. Running it needs Node 22.15 or later, and its tests need Chromium too.
+The script in test/ also needs Python 3.10 or later.
 
     stet run --watch    # serves it at http://127.0.0.1:8080
-    stet test           # runs the tests
+    stet test           # runs the tests, and with --scripts the one in test/
     stet prove          # proves the claims
     stet release        # writes the site to site/dist
 
@@ -70,13 +71,15 @@ Proved, for every input:
   nine numbers, the slowest number takes from 3 to 40 turns, and at least 1,000 numbers don't end at
   0000.
 - **Asking a game to reveal its secret** works only once it's solved or given up, and what it gives
-  is the secret. No claim stops a new function in game.stet from giving it away. The page gives up
-  only after a yes in a dialog, and that the yes was about this machine is only tested.
+  is the secret. The page gives up only after a yes in a dialog, and that the yes was about this
+  machine is only tested.
 - **Checking a saved game drops a false win, or a miss that's really right,** and changes nothing
   else. That the page checks each game that it loads is only tested.
 
 The compiler also keeps the secret from the views. By the limits in package.stet, only game.stet can
-read a machine's secret, and only session.stet can invent a machine.
+read a machine's secret, and only session.stet can invent a machine. By a claim in app.stet, just five
+of game.stet's functions read it, and their claims say what they give out. That doesn't stop new code
+in machine.stet, or code that asks a made-up game, so the pages themselves are compared too (below).
 
 Apart from giving up, the proofs stop at the files that have the rules, and say nothing of what's
 passed to those or drawn from their answers. They're about calls that return, so they don't show that
@@ -84,10 +87,12 @@ inventing a machine ends. slow/every_machine.stet tries that for every serial nu
 
 Only tested:
 
-- All that the page draws and does, including that it shows no more than the clues, and that the map
-  waits for a right guess. Page tests read back the notebook, the bench, the ring, the map and its
-  figures, and try reloading, Back, a phone's screen and random clicks. They also play whole games in
-  two tabs beside a plain model, and compare two machines whose clues agree.
+- All that the page draws and does, including that the map waits for a right guess. Page tests read
+  back the notebook, the bench, the ring, the map and its figures, and try reloading, Back, a phone's
+  screen and random clicks. They also play whole games in two tabs beside a plain model.
+- That until a machine is solved or given up, the page shows nothing of its secret beyond what the
+  player has been told. test/twin_pages.py plays three pairs of machines that answer its moves alike,
+  through clues, a peek, a wrong guess and the dialogs, and compares every word and attribute.
 - That a link keeps its machine. site/src/golden/machines.txt has 99 secrets with their spare tiles,
   from all four levels, and slow/every_machine.stet has checksums of all the numbered ones.
 - That the spare tiles are a fair draw, which is tried on 3,000 gentle machines.

@@ -4,6 +4,7 @@ import widgets/tooltips
 import ./address
 import ./game { Game }
 import ./help { DamageNote }
+import ./machine { Machine }
 import ./masthead { Masthead }
 import ./session
 import ./solved { Solved }
@@ -15,6 +16,15 @@ const config = site.Config { base: "./" }
 // The seals are broken only after the player has said yes.
 claim before session.give_up() { dialog.confirm returned true }
 claim never uses Game.give_up except [session.give_up]
+
+// Only these read the secret, and each one's claims say just what it gives out.
+claim never uses Machine.secret except [
+  Game.checked,
+  Game.guess,
+  Game.clues,
+  Game.last_miss,
+  Game.revealed,
+]
 
 view Page() {
   <div class="page">

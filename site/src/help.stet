@@ -91,7 +91,7 @@ pub view DamageNote() {
       <p>
         match damage {
           :games(1, _) => "A saved game couldn't be read, so it starts afresh."
-          :games(count, _) => "{count.with_commas()} saved games couldn't be read, so they start afresh."
+          :games(count, _) => "{count} saved games couldn't be read, so they start afresh."
           :whole_text(_) => "Your saved games couldn't be read, so your progress may be missing."
         }
       </p>

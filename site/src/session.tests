@@ -18,9 +18,11 @@ fn attributes(tab: BrowserTab, element: Str, name: Str) -> List<Text> {
   found
 }
 
-// The text, and what could be read by hovering or with a screen reader.
+// The text, how it's styled, and what could be read by hovering or with a screen reader.
+// test/twin_pages.py compares every other attribute too.
 fn all_that_shows(tab: BrowserTab) -> List<Text> {
-  hints = ["title", "aria-label", "data-tip"].flat_map(name => attributes(tab, "main", name))
+  names = ["class", "style", "title", "aria-label", "data-tip"]
+  hints = names.flat_map(name => attributes(tab, "main", name))
   tab.texts(css("main")) + tab.texts(css(".score")) + hints
 }
 
