@@ -15,15 +15,6 @@ The script in test/ also needs Python 3.10 or later.
 
     stet run --release slow/every_machine.stet    # invents every machine, in about five minutes
 
-## Questions for the owner
-
-2. **Should a recipe that nearly collapses be discarded too?** Only one that sends all 10,000 numbers
-   to one place is. The worst that's dealt sends 9,000 to one place in a turn.
-4. **Should the notebook still show once a machine is solved?** It stays saved, but there's no way
-   back to it, or to play that machine again.
-6. **Does a score have to be trusted by anyone else?** Editing the saved text can change the coins
-   and the peeks, and the developer tools show the secret. Stopping that would take a server.
-
 ## How to play
 
 1. **Feed** the machine a number, for 1 coin.
@@ -108,13 +99,19 @@ Only tested:
 
 - A subtraction below zero wraps too, so 0000 − 1 is 9999.
 - A recipe uses each step at most once. A guess can be longer or shorter than the secret.
-- A guess that sends everything to one place is discarded as well, and costs nothing.
+- Only a recipe that sends all 10,000 numbers to one place is discarded, so a machine may send 9,000
+  to one place in a turn. A guess that sends everything to one place is discarded as well, and costs
+  nothing.
 - Two recipes can settle every number alike and still differ in a single turn. So that nobody is left
   stuck, a wrong guess is told how many numbers it gets right, and given one to try. If only a peek
   could show that number going wrong and none is left, the report says so and doesn't offer to feed it.
 - Giving up forfeits the stars and puts the secret on the bench, and its dialog says that this replaces
   the player's recipe. Guessing the secret still unfolds the map. The bench says so until then, and
   gives its usual advice as well once the recipe has been edited.
+- The solved screen doesn't show the notebook, though it stays saved, and a solved machine can't be
+  played again.
+- Nobody else has to trust a score. Editing the saved text can change the coins and the peeks, and the
+  developer tools show the secret.
 - There are only 25 gentle machines, so No. 26 has the secret of No. 1. The harder levels draw
   theirs from the serial number, so they repeat too. Tricky has 638 different secrets, and first
   repeats one at No. 58. Fiendish has 6,470.
