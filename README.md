@@ -18,15 +18,18 @@ The script in test/ also needs Python 3.10 or later.
 ## How to play
 
 1. **Feed** the machine a number, for 1 coin.
-2. **Build a recipe** from the steps on offer. The bench shows it working on any number, and the
-   notebook marks the clues that it fits. That's free.
+2. **Build a recipe** from the steps on offer. The bench shows it working on any number and checks
+   it against every known turn, and the notebook marks the clues that it fits. That's free.
 3. **Peek** at a number's first turn, for 10 coins. There are three peeks.
-4. **Guess.** A wrong guess costs 5 coins.
+4. **Look** at what a number has become after any step of its first turn but the last, for 20 coins
+   and one of the peeks. The number has to have been fed, or be in a loop that's been found. A look
+   shows the machine's route, and another route can win, so it isn't one of the clues.
+5. **Guess.** A wrong guess costs 5 coins.
 
 Coins never run out, but spending fewer earns more stars. The warm-up is Kaprekar's recipe, which
 leads to 6174, and the three levels after it hide two, three and four steps. On the map, point at a
-dot, steer to one with W, A, S and D, or type a number to follow it home. You can also zoom in, or let
-all the numbers flow at once.
+dot, steer to one with W, A, S and D, or type a number to follow it home. Point at a loop's letter, or
+tap it, to see its numbers. You can also zoom in, or let all the numbers flow at once.
 
 Games are saved in the browser. The address names the machine, so a link challenges a friend.
 
@@ -105,6 +108,10 @@ Only tested:
 - Two recipes can settle every number alike and still differ in a single turn. So that nobody is left
   stuck, a wrong guess is told how many numbers it gets right, and given one to try. If only a peek
   could show that number going wrong and none is left, the report says so and doesn't offer to feed it.
+- A look is bought on the bench, for the number in Try it on. The same one is never sold twice, and
+  none is sold after giving up, though peeks still are.
+- An empty recipe is too short to tell beside a look. A recipe that fits every clue by another route
+  is told that it may still win, unless it's been ruled out or sends everything to one place.
 - Giving up forfeits the stars and puts the secret on the bench, and its dialog says that this replaces
   the player's recipe. Guessing the secret still unfolds the map. The bench says so until then, and
   gives its usual advice as well once the recipe has been edited.
@@ -127,10 +134,13 @@ Only tested:
 - All that's saved is under names that begin with `where-the-digits-settle/`. While nothing there can
   be read, the page uses what earlier versions saved as `progress` and `bookmarks`. It never writes
   to those.
-- A saved game that can't be read, or has four peeks or a number fed twice, starts afresh, and the
-  others are kept. If the saved text as a whole can't be read, they all start afresh, or from what
-  an earlier version saved. Either way the old text is set aside in the browser's storage, and the
-  page offers no way to restore it.
+- A saved game that can't be read, or has more than three peeks and looks in all or a number fed
+  twice, starts afresh, and the others are kept. If the saved text as a whole can't be read, they all
+  start afresh, or from what an earlier version saved. Either way the old text is set aside in the
+  browser's storage, and the page offers no way to restore it.
+- Any other saved look that couldn't have been bought is dropped with its cost, even one at 10000 or
+  after step 0, and a repeated one counts once. An entry that isn't a whole number and a place is no
+  look at all, so its game can't be read.
 - A line on every machine's page then says that a game, or the whole text, couldn't be read. It stays
   through moves and reloads until it's dismissed, and doesn't return for the same damage. Damage that
   comes after the next save is new, even if it looks the same. Under `progress`, which another page
