@@ -22,6 +22,7 @@ claim never uses Machine.secret except [
   Game.checked,
   Game.guess,
   Game.clues,
+  Game.looks,
   Game.last_miss,
   Game.revealed,
 ]

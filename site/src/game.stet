@@ -3,6 +3,7 @@ import json { Json }
 import ./clue { Clue, is_true_of, shows_first_turn }
 import ./digits { Number }
 import ./fate { fate_of }
+import ./look { Look, Spot }
 import ./machine { Machine }
 import ./miss { Miss, examine, is_true_report }
 import ./recipe { Recipe, are_same, collapses, turn, turned }
@@ -11,17 +12,20 @@ import ./steps { Step }
 pub const feed_cost = 1
 pub const miss_cost = 5
 pub const peek_cost = 10
+pub const look_cost = 20
 pub const most_peeks = 3
 
-// `misses` are the wrong guesses, and `answer` is the one that won.
+// `looked` is in the order bought. `misses` are the wrong guesses, and `answer` is the one that
+// won.
 pub type Game {
   pub readonly fed: List<Number> = [],
   pub readonly peeked: List<Number> = [],
+  pub readonly looked: List<Spot> = [],
   pub readonly misses: List<Recipe> = [],
   pub readonly answer: Recipe? = none,
   pub readonly has_given_up: Bool = false,
 }
-  claim @peeked.size <= 3
+  claim @peeked.size + @looked.size <= 3
   // allow(slow-guard): each of these numbers was fed by hand, so there are few.
   claim every number in @fed { @fed.count(other => other == number) == 1 }
 
@@ -42,23 +46,51 @@ spec fn is_honest(game: Game, machine: Machine) -> Bool {
     and every miss in game.misses { not agree(miss, machine.secret()) }
 }
 
+// The spot is between two steps, and its number was fed or is in the loop of one that was.
+spec fn is_in_reach(fed: [Number], machine: Machine, spot: Spot) -> Bool {
+  0 <= spot.number <= 9999 and 1 <= spot.place < machine.secret().size and any number in fed {
+    number == spot.number or fate_of(machine.secret(), number).cycle.has(spot.number)
+  }
+}
+
+// Each look could have been bought.
+spec fn has_fair_looks(game: Game, machine: Machine) -> Bool {
+  game.looked.all_distinct(spot => spot)
+    and every spot in game.looked { is_in_reach(game.fed, machine, spot) }
+}
+
 pub fn Game.new() -> Game {
   claim result.spent() == 0 and result.answer is none and not result.has_given_up
 
   Game {}
 }
 
-// A saved game could say anything, so its guesses are judged again. Those that it misreports are
-// dropped, and the rest of the game is kept.
+// A saved game could say anything, so its guesses and looks are judged again. A guess that it
+// misreports is dropped, as is a look that couldn't have been bought, and the rest is kept.
 pub fn Game.checked(self, machine: Machine) -> Game {
-  claim is_honest(result, machine)
-  claim if is_honest(self, machine) { identical(result, self) }
-  claim identical(result, Game { ..self, misses: result.misses, answer: result.answer })
+  claim is_honest(result, machine) and has_fair_looks(result, machine)
+  claim if is_honest(self, machine) and has_fair_looks(self, machine) { identical(result, self) }
+  claim identical(result, Game {
+    ..self,
+    looked: result.looked,
+    misses: result.misses,
+    answer: result.answer,
+  })
+
+  claim every spot: Spot {
+    result.looked.has(spot) == (@looked.has(spot) and is_in_reach(@fed, machine, spot))
+  }
+
   claim result.misses == @misses.filter(miss => not agree(miss, machine.secret()))
   claim result.answer is none or result.answer == @answer
   claim if @answer is some(answer) and agree(answer, machine.secret()) { result.answer == answer }
 
-  var game = copy self
+  var kept = List<Spot>()
+  for spot in @looked {
+    if @reaches(machine, spot) and not kept.has(spot) { kept.push(spot) }
+  }
+
+  var game = Game { ..copy self, looked: kept }
   game.misses = @misses.filter(miss => not are_same(miss, machine.secret()))
   if @answer is some(answer) and not are_same(answer, machine.secret()) { game.answer = none }
   game
@@ -66,16 +98,20 @@ pub fn Game.checked(self, machine: Machine) -> Game {
 
 pub fn Game.is_solved(self) -> Bool { @answer is not none }
 
+// A look uses a peek too.
 pub fn Game.peeks_left(self) -> Int {
-  claim result == 3 - @peeked.size
+  claim result == 3 - @peeked.size - @looked.size
 
-  most_peeks - @peeked.size
+  most_peeks - @peeked.size - @looked.size
 }
 
 pub fn Game.spent(self) -> Int {
-  claim result == @fed.size + 10 * @peeked.size + 5 * @misses.size
+  claim result == @fed.size + 10 * @peeked.size + 20 * @looked.size + 5 * @misses.size
 
-  @fed.size * feed_cost + @peeked.size * peek_cost + @misses.size * miss_cost
+  @fed.size * feed_cost
+    + @peeked.size * peek_cost
+    + @looked.size * look_cost
+    + @misses.size * miss_cost
 }
 
 // Three stars within par, two within twice that, and one for getting there at all.
@@ -103,7 +139,7 @@ pub fn Game.feed(edit self, number: Number) {
 pub fn Game.can_peek(self, clue: Clue) -> Bool {
   claim result
     == (@answer is none
-      and @peeked.size < 3
+      and @peeked.size + @looked.size < 3
       and @fed.has(clue.number)
       and not @peeked.has(clue.number)
       and not shows_first_turn(clue))
@@ -125,6 +161,45 @@ pub fn Game.peek(edit self, clue: Clue) {
   claim identical(self, Game { ..old self, peeked: @peeked })
 
   if @can_peek(clue) { @peeked.push(clue.number) }
+}
+
+fn Game.reaches(self, machine: Machine, spot: Spot) -> Bool {
+  claim result == is_in_reach(@fed, machine, spot)
+
+  number = Number.of(spot.number) else return false
+  1 <= spot.place < machine.step_count()
+    and (@fed.has(number) or @clues(machine).any(clue => clue.fate.cycle.has(number)))
+}
+
+pub fn Game.can_look(self, machine: Machine, spot: Spot) -> Bool {
+  claim result
+    == (@answer is none
+      and not @has_given_up
+      and @peeked.size + @looked.size < 3
+      and not @looked.has(spot)
+      and is_in_reach(@fed, machine, spot))
+
+  not @is_solved()
+    and not @has_given_up
+    and @peeks_left() > 0
+    and not @looked.has(spot)
+    and @reaches(machine, spot)
+}
+
+pub fn Game.look(edit self, machine: Machine, spot: Spot) {
+  claim if old @can_look(machine, spot) {
+    @looked == old @looked + [spot] and @spent() == old @spent() + 20
+  } else {
+    identical(self, old self)
+  }
+
+  claim identical(self, Game { ..old self, looked: @looked })
+
+  // Nobody pays twice for a look, or for one that the next check of the game would drop.
+  claim if old @looked.has(spot) { @spent() == old @spent() }
+  claim if has_fair_looks(old self, machine) { has_fair_looks(self, machine) }
+
+  if @can_look(machine, spot) { @looked.push(spot) }
 }
 
 // Whether a recipe does the same as one that's already been found wrong.
@@ -161,12 +236,14 @@ pub fn Game.give_up(edit self) {
   if not @is_solved() { @has_given_up = true }
 }
 
-// The views learn about the secret only through this, `last_miss` and `revealed`.
+// The views learn about the secret only through this, `looks`, `last_miss` and `revealed`.
 pub fn Game.clues(self, machine: Machine) -> List<Clue> {
   claim result.size == @fed.size
   claim every i, clue in result {
     clue.number == @fed[i] and is_true_of(clue, machine.secret())
   }
+
+  claim every clue in result { clue.fate == fate_of(machine.secret(), clue.number) }
 
   // A single turn shows if it's been paid for, and never otherwise.
   claim every clue in result {
@@ -184,6 +261,24 @@ pub fn Game.clues(self, machine: Machine) -> List<Clue> {
   }
 
   clues
+}
+
+// Each look that was paid for, with its one value. A saved game has to be checked first.
+pub fn Game.looks(self, machine: Machine) -> List<Look> {
+  require @looked.all(spot => @reaches(machine, spot))
+
+  claim result.size == @looked.size
+  claim every i, look in result {
+    look.number == @looked[i].number
+      and look.place == @looked[i].place
+      and 1 <= look.place < machine.secret().size
+      and look.value == turned(machine.secret()[..look.place], look.number)
+  }
+
+  @looked.map(spot => {
+    (number, place) = (Number(spot.number), Size(spot.place))
+    Look { number, place, value: turn(machine.secret()[..place], number) }
+  })
 }
 
 // The report on the latest wrong guess.

@@ -68,6 +68,7 @@ test "nothing changes a solved game" {
   solved = copy game
   game.feed(1)
   game.peek(solved.clues(warm_up())[0])
+  game.look(warm_up(), Spot { number: 3524, place: 1 })
   game.guess(warm_up(), [:double])
   game.give_up()
   expect game == solved
@@ -97,4 +98,51 @@ test "a shorter recipe that isn't a part of the secret is a fair find" {
   var game = Game()
   game.guess(machine, [:add_reverse, :take_reverse])
   expect game.is_solved()
+}
+
+test "a look costs twenty coins and a peek, once, and changes no clue" {
+  machine = invent(:tricky, 1)
+  var game = fed_with([1234, 8810])
+  clues = game.clues(machine)
+  for (number, place) in [(8810, 2), (1234, 1), (8810, 2)] {
+    game.look(machine, Spot { number, place })
+  }
+
+  expect game.looks(machine).map(look => look.value) == [4054, 617]
+  expect game.spent() == 42 and game.peeks_left() == 1 and game.clues(machine) == clues
+}
+
+test "a look is between two steps, at a number that was fed or is in a loop that was found" {
+  game = fed_with([3524])
+  places = [-1, 0, 1, 2, 3].filter(place => game.can_look(warm_up(), Spot { number: 3524, place }))
+  expect places == [1]
+
+  // 3087 is on the way to 6174, and 0000 is a loop that hasn't been found.
+  numbers = [-1, 0, 3087, 3524, 6174, 10_000]
+  expect numbers.filter(number => game.can_look(warm_up(), Spot { number, place: 1 }))
+    == [3524, 6174]
+}
+
+test "peeks and looks share the three, in any order" {
+  var game = fed_with([3524, 1, 2, 3])
+  clues = game.clues(warm_up())
+  for clue in clues {
+    if each(false, true) {
+      game.peek(clue)
+    } else {
+      game.look(warm_up(), Spot { number: clue.number, place: 1 })
+    }
+  }
+
+  expect (game.peeked.map(number => Int(number)) + game.looked.map(spot => spot.number)).sorted()
+    == [1, 2, 3524]
+  expect game.peeks_left() == 0
+}
+
+test "giving up ends the sale of looks, and keeps those that were bought" {
+  var game = fed_with([3524])
+  game.look(warm_up(), Spot { number: 3524, place: 1 })
+  game.give_up()
+  game.look(warm_up(), Spot { number: 6174, place: 1 })
+  expect game.checked(warm_up()).looks(warm_up()) == [Look { number: 3524, place: 1, value: 5432 }]
 }

@@ -39,6 +39,13 @@ pub type Machine { steps: Recipe, pub readonly tray: List<Step> }
 // package.stet lets only game.stet call this.
 pub fn Machine.secret(self) -> read Recipe { @steps }
 
+// This is no secret, since the level says it.
+pub fn Machine.step_count(self) -> Size {
+  claim result == @secret().size
+
+  @steps.size
+}
+
 spec fn is_in_order(tray: [Step]) -> Bool {
   every later in 0..tray.size {
     every earlier in 0..later { Int(tray[earlier]) < Int(tray[later]) }
