@@ -6,6 +6,7 @@ import ./clue { known_turn }
 import ./digits { Number, read, show }
 import ./fate { fate_of }
 import ./guessing { Guessing }
+import ./looking { LookOffer, Looks }
 import ./loops { letter }
 import ./recipe { turn }
 import ./session
@@ -25,6 +26,7 @@ pub view Bench(edit typed: Text, on.feed: Number) {
     <div class="tray" role="group" aria-label="Steps to choose from">
       for step in session.tray { <Tile step={step} sample={@sample}/> }
     </div>
+    if not session.looks.is_empty() { <Looks on.pick={@typed = show(value)}/> }
     <div class="working">
       <label class="sample">
         <span>"Try it on"</span>
@@ -44,6 +46,7 @@ pub view Bench(edit typed: Text, on.feed: Number) {
         <Draft sample={@sample}/>
         if @sample is some(number) { <Comparison sample={number}/> }
       }
+      if not session.game.has_given_up { <LookOffer sample={@sample}/> }
     </div>
     <Guessing on.feed={on.feed(value)}/>
   </section>

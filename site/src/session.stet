@@ -6,6 +6,7 @@ import ./clue { Clue, loops_found }
 import ./damage { Warning, damage_in }
 import ./digits { Number }
 import ./game { Game }
+import ./look { Spot }
 import ./machine { invent }
 import ./recipe { Recipe }
 import ./replaced { was_replaced }
@@ -83,6 +84,7 @@ pub live draft = @machine.buildable(@progress.draft)
 pub live tray = @machine.tray
 pub live clues = @game.clues(@machine)
 pub live loops = loops_found(@clues)
+pub live looks = @game.looks(@machine)
 pub live revealed = @game.revealed(@machine)
 pub live last_miss = @game.last_miss(@machine)
 
@@ -127,6 +129,13 @@ pub fn feed(number: Number) {
 }
 
 pub fn peek(clue: Clue) { play(it => it.peek(clue)) }
+
+pub fn can_look(spot: Spot) -> Bool { @game.can_look(@machine, spot) }
+
+pub fn look(spot: Spot) {
+  current = @machine
+  play(it => it.look(current, spot))
+}
 
 pub fn guess() {
   (current, recipe) = (@machine, @draft)

@@ -1,0 +1,53 @@
+// Buying a look between the gears, and the looks that have been bought.
+import ./address
+import ./digits { Number, show }
+import ./game { look_cost, most_peeks }
+import ./look { Spot }
+import ./session
+
+pub view LookOffer(sample: Number?) {
+  <div class="offer" tabindex="-1">
+    if sample is some(number) and is_in_notebook(number) {
+      <p>"Look at "<b class="digits">{show(number)}</b>" inside the machine"</p>
+      // A button that's been used stays where it is, so a double click can't buy its neighbor.
+      <div class="places">
+        for place in 1..address.level.step_count {
+          spot = Spot { number, place }
+          <button
+            class="small"
+            aria-label="Look at {show(number)} after step {place}"
+            disabled={not session.can_look(spot)}
+            on.click={session.look(spot)}
+          >
+            "After step {place}"
+          </button>
+        }
+      </div>
+    } else {
+      <p>"To look inside the machine, try a number from your notebook."</p>
+    }
+    <small>
+      "A look costs {look_cost} coins and uses one of your {most_peeks} peeks."
+      if session.game.peeks_left() == 0 { " You have none left." }
+    </small>
+  </div>
+}
+
+fn is_in_notebook(number: Number) -> Bool {
+  session.game.fed.has(number) or session.loops.any(cycle => cycle.has(number))
+}
+
+// `on.pick` is given a number that the player wants to try their own recipe on.
+pub view Looks(on.pick: Number) {
+  <ol class="looks" aria-label="Your looks">
+    for i, look in session.looks key i {
+      <li>
+        <button class="plain seen" on.click={on.pick(look.number)}>
+          <span class="digits">{show(look.number)}</span>
+          " after step {look.place} is "
+          <b class="digits">{show(look.value)}</b>
+        </button>
+      </li>
+    }
+  </ol>
+}
