@@ -9,6 +9,7 @@ import ./session
 live is_collapsing = collapses(session.draft)
 live is_ruled_out = session.game.has_ruled_out(session.draft)
 live fitting = session.clues.count(clue => clue.compare(session.draft) == :fits)
+live takes_other_route = session.looks.any(look => look.compare(session.draft) is :different(_))
 
 live advice = if session.draft.is_empty() {
   "Guess once your recipe fits the notebook."
@@ -18,6 +19,8 @@ live advice = if session.draft.is_empty() {
   "You've ruled this one out."
 } else if session.clues.is_empty() {
   "You have no clues to check it against yet."
+} else if @fitting == session.clues.size and @takes_other_route {
+  "It fits every clue so far by a different route, and may still win."
 } else if @fitting == session.clues.size {
   "It fits every clue so far."
 } else {

@@ -35,3 +35,9 @@
 .seen { color: var(--cream); text-align: start }
 .seen:hover { text-decoration: underline }
 .seen b { color: var(--brass) }
+
+.mark {
+  display: flex;
+  gap: 0.3rem;
+  align-items: center;
+}

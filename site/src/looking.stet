@@ -1,8 +1,9 @@
 // Buying a look between the gears, and the looks that have been bought.
+import icons { Icon }
 import ./address
 import ./digits { Number, show }
 import ./game { look_cost, most_peeks }
-import ./look { Spot }
+import ./look { Look, Spot }
 import ./session
 
 pub view LookOffer(sample: Number?) {
@@ -47,7 +48,22 @@ pub view Looks(on.pick: Number) {
           " after step {look.place} is "
           <b class="digits">{show(look.value)}</b>
         </button>
+        <Mark look={look}/>
       </li>
     }
   </ol>
+}
+
+view Mark(look: Look) {
+  live route = look.compare(session.draft)
+
+  <span class="mark" class.good={@route == :same} class.muted={@route != :same}>
+    match @route {
+      :same => { <Icon name={icons.equal}/>"Yours has the same value" }
+      :different(value) => {
+        <Icon name={icons.split}/>"A different route: yours has {show(value)}"
+      }
+      :too_short => { <Icon name={icons.ellipsis}/>"Yours is too short to tell" }
+    }
+  </span>
 }

@@ -121,3 +121,54 @@ test "a saved game with four peeks and looks can't be read, even if some would b
   expect purse(tab) == "0 spent, 3 peeks left" and tab.count(css(".seen")) == 0
   expect tab.texts(css(".damage p")) == ["A saved game couldn't be read, so it starts afresh."]
 }
+
+test "beside a look, a recipe has the same value, another, or too few steps to tell" {
+  tab = open_tab("/?level=fiendish&no=2")
+  feed(tab, "0907")
+  for target in ["Look at 0907 after step 2", "Double"] {
+    tab.click(target)
+    expect tab.texts(css(".mark")) == ["Yours is too short to tell"]
+  }
+
+  tab.click("Add reverse")
+  expect tab.texts(css(".mark")) == ["A different route: yours has 5995"]
+  expect tab.texts(css(".advice")) == ["It fits 0 of your 1 clue."]
+  pick(tab, ["Clear", "Multiply halves", "Double"])
+  expect tab.texts(css(".mark")) == ["Yours has the same value"]
+  pick(tab, ["Subtract reverse", "Add reverse"])
+  expect tab.texts(css(".mark")) == ["Yours has the same value"]
+  expect tab.texts(css(".advice")) == ["It fits every clue so far."]
+  tab.click("Guess this recipe")
+  expect tab.is_visible("You worked it out") and tab.count(css(".earned")) == 3
+}
+
+const may_win = "It fits every clue so far by a different route, and may still win."
+
+test "a different route is never shown as a mistake, and can win" {
+  tab = open_tab("/?level=tricky&no=358")
+  feed(tab, "1968")
+  pick(tab, ["Look at 1968 after step 1", "Add reverse", "Subtract reverse"])
+  expect tab.texts(css(".seen")) == ["1968 after step 1 is 8691"]
+  expect tab.texts(css(".mark")) == ["A different route: yours has 0659"]
+  expect tab.texts(css(".fit")) == ["Fits"] and tab.count(css(".bad")) == 0
+  expect tab.texts(css(".advice")) == [may_win]
+  tab.click("Guess this recipe")
+  expect tab.is_visible("You worked it out")
+  expect tab.texts(css(".spent")) == ["21 spent"] and tab.count(css(".earned")) == 3
+}
+
+test "looks don't change a wrong guess's report, and a recipe that's ruled out can't still win" {
+  // guessing.tests has the same count and number without any looks.
+  tab = open_tab("/?level=gentle&no=14")
+  for typed in ["1234", "1235", "1236"] {
+    feed(tab, typed)
+    tab.click("Look at {typed} after step 1")
+  }
+
+  pick(tab, ["Rotate", "Digit gaps", "Nudge digits"])
+  expect tab.texts(css(".advice")) == [may_win]
+  tab.click("Guess this recipe")
+  expect tab.texts(css(".advice")) == ["You've ruled this one out."]
+  expect tab.has_text(css(".report"), "on 180 of the 10,000 numbers. Its turn of 6182 is wrong")
+  expect tab.has_text(css(".report"), "no peeks left") and not tab.is_visible("Feed 6182")
+}
