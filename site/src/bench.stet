@@ -6,6 +6,7 @@ import ./clue { known_turn }
 import ./digits { Number, read, show }
 import ./fate { fate_of }
 import ./guessing { Guessing }
+import ./known { KnownTurns, TurnCount }
 import ./looking { LookOffer, Looks }
 import ./loops { letter }
 import ./recipe { turn }
@@ -26,6 +27,7 @@ pub view Bench(edit typed: Text, on.feed: Number) {
     <div class="tray" role="group" aria-label="Steps to choose from">
       for step in session.tray { <Tile step={step} sample={@sample}/> }
     </div>
+    if not session.draft.is_empty() and not session.clues.is_empty() { <TurnCount/> }
     if not session.looks.is_empty() { <Looks on.pick={@typed = show(value)}/> }
     <div class="working">
       <label class="sample">
@@ -49,6 +51,7 @@ pub view Bench(edit typed: Text, on.feed: Number) {
       if not session.game.has_given_up { <LookOffer sample={@sample}/> }
     </div>
     <Guessing on.feed={on.feed(value)}/>
+    if not session.known.is_empty() { <KnownTurns on.pick={@typed = show(value)}/> }
   </section>
 }
 

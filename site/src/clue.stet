@@ -1,5 +1,6 @@
 // What a player knows about one number, and whether a recipe of theirs accounts for it.
-import ./digits { Number }
+import fields
+import ./digits { Number, number_count }
 import ./fate { Fate, fate_of, has_one_fate, is_fate, is_loop }
 import ./recipe { turn, turned }
 import ./steps { Step }
@@ -103,4 +104,47 @@ pub fn known_turn(clues: [Clue], number: Number) -> Number? {
   }
 
   none
+}
+
+// The machine turns `number` into `next`.
+pub data KnownTurn { number: Number, next: Number }
+pub KnownTurn is fields.Fields
+
+// All that `known_turn` would give, without going through the clues for each of the numbers.
+pub fn known_turns(clues: [Clue]) -> List<KnownTurn> {
+  claim every i in 1..result.size { result[i - 1].number < result[i].number }
+  claim every number in 0..10_000 {
+    result.any(known => known.number == number) == (known_turn(clues, number) is not none)
+  }
+
+  claim every recipe: List<Step> {
+    if clues.all(clue => is_true_of(clue, recipe)) {
+      every known in result { known.next == turned(recipe, known.number) }
+    }
+  }
+
+  var nexts = List<Number?>.filled(number_count, none)
+  for clue in clues {
+    for number in clue.fate.cycle { nexts[number] = turn_within(clue.fate.cycle, number) }
+    if clue.first_turn() is some(next) { nexts[clue.number] = next }
+  }
+
+  var turns = List<KnownTurn>()
+  for number in 0..number_count {
+    if nexts[number] is some(next) { turns.push(KnownTurn { number, next }) }
+  }
+
+  turns
+}
+
+pub fn KnownTurn.is_right_in(self, recipe: [Step]) -> Bool {
+  claim result == (turned(recipe, @number) == @next)
+
+  turn(recipe, @number) == @next
+}
+
+pub fn count_right(turns: [KnownTurn], recipe: [Step]) -> Int {
+  claim result == turns.count(known => turned(recipe, known.number) == known.next)
+
+  turns.count(known => known.is_right_in(recipe))
 }

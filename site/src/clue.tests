@@ -38,3 +38,17 @@ test "a known turn is always the true one" (recipe: List<Step>, fed: Number, oth
 
   expect known_turn(clues, clues[0].fate.cycle[0]) is not none
 }
+
+test "the known turns are those of the loops and the notebook's first turns" {
+  expect known_turns([]).is_empty()
+  clues = [
+    clue(kaprekar, 8352),
+    clue(kaprekar, 1),
+    clue(kaprekar, 3524, peeked: 3087),
+    clue(kaprekar, 7777),
+    clue(kaprekar, 6174),
+  ]
+
+  expect known_turns(clues).map(known => (known.number, known.next))
+    == [(0, 0), (3524, 3087), (6174, 6174), (7777, 0), (8352, 6174)]
+}

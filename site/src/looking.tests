@@ -135,7 +135,10 @@ test "beside a look, a recipe has the same value, another, or too few steps to t
   expect tab.texts(css(".advice")) == ["It fits 0 of your 1 clue."]
   pick(tab, ["Clear", "Multiply halves", "Double"])
   expect tab.texts(css(".mark")) == ["Yours has the same value"]
+  expect tab.texts(css(".known-turn")) == ["0109 → 0109", "0907 → 0109"]
+  expect tab.texts(css(".turn-count")) == ["0 of 2 known turns right"]
   pick(tab, ["Subtract reverse", "Add reverse"])
+  expect tab.texts(css(".turn-count")) == ["2 of 2 known turns right"]
   expect tab.texts(css(".mark")) == ["Yours has the same value"]
   expect tab.texts(css(".advice")) == ["It fits every clue so far."]
   tab.click("Guess this recipe")
@@ -151,6 +154,7 @@ test "a different route is never shown as a mistake, and can win" {
   expect tab.texts(css(".seen")) == ["1968 after step 1 is 8691"]
   expect tab.texts(css(".mark")) == ["A different route: yours has 0659"]
   expect tab.texts(css(".fit")) == ["Fits"] and tab.count(css(".bad")) == 0
+  expect tab.texts(css(".turn-count")) == ["2 of 2 known turns right"]
   expect tab.texts(css(".advice")) == [may_win]
   tab.click("Guess this recipe")
   expect tab.is_visible("You worked it out")

@@ -2,7 +2,7 @@
 import json { Json }
 import storage
 import ./address
-import ./clue { Clue, loops_found }
+import ./clue { Clue, known_turns, loops_found }
 import ./damage { Warning, damage_in }
 import ./digits { Number }
 import ./game { Game }
@@ -84,6 +84,7 @@ pub live draft = @machine.buildable(@progress.draft)
 pub live tray = @machine.tray
 pub live clues = @game.clues(@machine)
 pub live loops = loops_found(@clues)
+pub live known = known_turns(@clues)
 pub live looks = @game.looks(@machine)
 pub live revealed = @game.revealed(@machine)
 pub live last_miss = @game.last_miss(@machine)

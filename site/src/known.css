@@ -1,0 +1,12 @@
+.known :global(:is(th, td)) { height: auto; padding-block: 0.2rem }
+
+.known-turn { color: var(--cream) }
+.known-turn:hover { color: var(--brass); text-decoration: underline }
+
+.yours {
+  display: flex;
+  gap: 0.3rem;
+  align-items: center;
+}
+
+.yours .digits { margin-inline-end: 0.5rem }

@@ -1,0 +1,54 @@
+import test_tabs { css, open_tab }
+import ./player { feed, open_saved, pick }
+import ./recipe { kaprekar }
+
+with test_tabs
+
+test "each known turn is listed once, in rising order, and is marked for free" {
+  tab = open_tab("/?level=gentle&no=1")
+  tab.click("Halve")
+  expect tab.count(css(".known, .turn-count")) == 0
+  feed(tab, "1234")
+  looped: List<Text> = [
+    "0919 → 7291", "1828 → 5473", "3645 → 1828", "4545 → 0919", "5473 → 7281", "7281 → 4545",
+    "7291 → 3645",
+  ]
+
+  expect tab.texts(css(".known-turn")) == looped
+  expect tab.texts(css(".yours")) == [
+    "0459 Wrong", "0914 Wrong", "1822 Wrong", "2272 Wrong", "2736 Wrong", "3640 Wrong",
+    "3645 Right",
+  ]
+
+  expect tab.texts(css(".yours.good")) == ["3645 Right"] and tab.count(css(".yours.bad")) == 6
+  expect tab.texts(css(".turn-count")) == ["1 of 7 known turns right"]
+  expect tab.texts(css(".spent")) == ["1 spent"]
+
+  // Neither a look nor feeding one of the loop's numbers adds a turn.
+  tab.click("Look at 1234 after step 1")
+  feed(tab, "7291")
+  expect tab.texts(css(".known-turn")) == looped
+
+  tab.click("Peek at 1234")
+  expect tab.texts(css(".known-turn")) == looped[..1] + ["1234 → 9136"] + looped[1..]
+  expect tab.texts(css(".turn-count")) == ["1 of 8 known turns right"]
+}
+
+test "an empty recipe gets no marks or count, and choosing a turn tries its number" {
+  tab = open_tab("/?level=gentle&no=1")
+  feed(tab, "1234")
+  expect tab.count(css(".known-turn")) == 7 and tab.count(css(".yours, .turn-count")) == 0
+  tab.click("0919 → 7291")
+  expect tab.value("Try it on") == "0919"
+}
+
+test "more turns than a page of the notebook holds are all listed at once" {
+  fed = List<Number>
+    .filled_by(number_count, number => number)
+    .filter(number => turn(kaprekar, number) == 6174)[..120]
+  tab = open_saved(
+    "/",
+    `{"warm_up-1":{"game":{"fed":[` + fed.reversed().map(number => "{number}").join(",") + "]}}}",
+  )
+  expect tab.texts(css(".known-turn")) == (fed + [6174]).map(number => "{show(number)} → 6174")
+}
