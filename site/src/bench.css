@@ -31,6 +31,14 @@
   color: var(--brass);
 }
 
+.counts {
+  display: flex;
+  flex-wrap: wrap;
+  gap: 0 1rem;
+  justify-content: space-between;
+  color: var(--cream);
+}
+
 .working {
   display: grid;
   grid-template-columns: minmax(0, 1fr);

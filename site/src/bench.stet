@@ -5,7 +5,7 @@ import ./address
 import ./clue { known_turn }
 import ./digits { Number, read, show }
 import ./fate { fate_of }
-import ./guessing { Guessing }
+import ./guessing { ClueCount, Guessing }
 import ./known { KnownTurns, TurnCount }
 import ./looking { LookOffer, Looks }
 import ./loops { letter }
@@ -27,7 +27,10 @@ pub view Bench(edit typed: Text, on.feed: Number) {
     <div class="tray" role="group" aria-label="Steps to choose from">
       for step in session.tray { <Tile step={step} sample={@sample}/> }
     </div>
-    if not session.draft.is_empty() and not session.clues.is_empty() { <TurnCount/> }
+    // The counts and the looks come straight after the tiles, so that a phone shows them together.
+    if not session.draft.is_empty() and not session.clues.is_empty() {
+      <div class="counts"><TurnCount/><ClueCount/></div>
+    }
     if not session.looks.is_empty() { <Looks on.pick={@typed = show(value)}/> }
     <div class="working">
       <label class="sample">

@@ -1,4 +1,4 @@
-import test_tabs { css, open_tab }
+import test_tabs { css, open_blank_tab, open_tab }
 import ./player { feed, pick }
 
 with test_tabs
@@ -68,4 +68,36 @@ test "the notebook says which clues the recipe fits" {
   expect tab.texts(css(".fit")) == ["Other loop", "Fits", "Other loop"]
   pick(tab, ["Subtract reverse"])
   expect tab.texts(css(".fit")) == ["Fits", "Fits", "Fits"]
+}
+
+test "both counts stay on the bench when the advice is about something else" {
+  tab = open_tab("/")
+  for typed in ["3524", "0", "1"] { feed(tab, typed) }
+  expect tab.count(css(".counts")) == 0
+  for targets in ["Sort down,Guess this recipe", "Clear,Subtract start"] {
+    pick(tab, targets.split(',').list())
+    expect not tab.has_text(css(".advice"), "clue")
+    expect tab.texts(css(".counts p")) == ["1 of 2 known turns right", "Fits 1 of 3 clues"]
+  }
+}
+
+test "a phone shows the tiles, the looks' marks and both counts together" {
+  set_time_limit(120s)
+  tab = open_blank_tab()
+  tab.add_touch_screen()
+  tab.resize(390, 800)
+  tab.visit("/?level=fiendish&no=81")
+  for typed in ["0000", "0115", "0118", "0119", "0128", "0541"] { feed(tab, typed) }
+  for place in 1..=3 { tab.click("Look at 0541 after step {place}") }
+  pick(tab, ["Digit gaps", "Swap halves", "Subtract start", "Add start"])
+  expect tab.count(css(".known-turn")) == 21
+
+  boxes = tab.bounding_boxes(css(".tile, .mark, .counts p"))
+  top = boxes.map(box => box.y).min() else panic("nothing shows")
+  expect boxes.size == 10 + 3 + 2 and boxes.all(box => box.y + box.height <= top + 800.0)
+  expect not tab.overflows_horizontally(css("html, .bench, .looks, .known"))
+
+  // The known turns come after all of those, so no number of them can part the rest.
+  list = tab.bounding_box(css(".known"))
+  expect boxes.all(box => box.y < list.y)
 }

@@ -42,6 +42,12 @@ action give_up() {
   if is_sure { session.give_up() }
 }
 
+pub view ClueCount() {
+  <p class="clue-count" class.good={@fitting == session.clues.size}>
+    "Fits {@fitting.with_commas()} of {session.clues.size.with_noun("clue", "clues")}"
+  </p>
+}
+
 pub view Guessing(on.feed: Number) {
   <div class="guessing">
     <div role="status">

@@ -1,4 +1,4 @@
-.known :global(:is(th, td)) { height: auto; padding-block: 0.2rem }
+.known :global(:is(th, td)) { height: auto; padding: 0.2rem 0.65rem }
 
 .known-turn { color: var(--cream) }
 .known-turn:hover { color: var(--brass); text-decoration: underline }
