@@ -2,7 +2,7 @@
 import icons { Icon }
 import widgets/dialog
 import ./address
-import ./game { feed_cost, miss_cost, most_peeks, peek_cost }
+import ./game { feed_cost, look_cost, miss_cost, most_peeks, peek_cost }
 import ./session
 
 pub view HelpButton() {
@@ -39,11 +39,19 @@ view Rules() {
       <li>
         <b>"Build a recipe"</b>
         " from the steps on offer, each used at most once. Trying it is free. "
-        "Start with the loops, where each number is exactly one turn from the next."
+        "Start with the loops, where each number is exactly one turn from the next. "
+        "The bench checks your recipe against every turn that you know."
       </li>
       <li>
         <b>"Peek"</b>
         " at a number's first turn, for {peek_cost} coins. You have {most_peeks} peeks."
+      </li>
+      <li>
+        <b>"Look"</b>
+        " inside a first turn, for {look_cost} coins and one of your peeks. Put a number that you've "
+        "fed or found in a loop in Try it on, and choose any step but the last. You see what the "
+        "number has become, but not which step did it. Another route can still win. "
+        "On a Fiendish machine, look in the middle, after step 2, and work out each half by itself."
       </li>
       <li>
         <b>"Guess."</b>" You win if one turn of yours agrees with the machine's on all 10,000 "

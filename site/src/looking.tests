@@ -176,3 +176,10 @@ test "looks don't change a wrong guess's report, and a recipe that's ruled out c
   expect tab.has_text(css(".report"), "on 180 of the 10,000 numbers. Its turn of 6182 is wrong")
   expect tab.has_text(css(".report"), "no peeks left") and not tab.is_visible("Feed 6182")
 }
+
+test "the help gives a look's price, and suggests the middle of a Fiendish recipe" {
+  tab = open_tab("/")
+  tab.click("How to play")
+  expect tab.has_text(css("dialog ol"), "for 20 coins and one of your peeks.")
+  expect tab.has_text(css("dialog ol"), "On a Fiendish machine, look in the middle, after step 2")
+}
