@@ -60,6 +60,14 @@ pub fn Atlas.number_near(self, point: Point) -> Number? {
   nearest
 }
 
+// The position of the loop whose letter is within reach of a point. A loop of one has no letter.
+pub fn Atlas.letter_near(self, point: Point, reach: F64) -> Size? {
+  homes = List<Size>.filled_by(@discs.size, home => home)
+  home = try homes.min_by(home => @discs[home].center.distance_to(point))
+  is_near = @discs[home].center.distance_to(point) <= reach
+  if is_near and @flow.cycles[home].size > 1 { home } else { none }
+}
+
 // The outer edge of each band, from the loop's own. A crowded band gets more room.
 fn band_edges(flow: Flow, home: Size, radius: F64) -> List<F64> {
   turns = flow.courses.filter(course => course.home == home).map(course => course.turns)

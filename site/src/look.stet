@@ -18,7 +18,9 @@ pub type Route = same | different(Number) | too_short
 pub fn Look.compare(self, recipe: [Step]) -> Route {
   claim (result == :too_short) == (recipe.size < @place)
   claim if result == :same { turned(recipe[..@place], @number) == @value }
-  claim if result is :different(value) { value == turned(recipe[..@place], @number) and value != @value }
+  claim if result is :different(value) {
+    value == turned(recipe[..@place], @number) and value != @value
+  }
 
   if recipe.size < @place { return :too_short }
   value = turn(recipe[..@place], @number)

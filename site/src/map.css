@@ -82,6 +82,20 @@ svg {
   font: 700 15px var(--font-digits);
 }
 
+/* The pointer goes through it, to the dots beneath. */
+:global(#members) { pointer-events: none }
+
+.members {
+  box-sizing: content-box;
+  max-width: 21ch;
+  padding: 0.25rem 0.6rem;
+  border: 1px solid var(--loop);
+  border-radius: 8px;
+  background: var(--popover);
+  color: var(--cream);
+  font-size: 0.9rem;
+}
+
 @keyframes unfold {
   from { opacity: 0 }
 }

@@ -1,5 +1,6 @@
 // The map of all ten thousand numbers flowing home.
 import extra/zoomable { Zoom, Zoomable }
+import widgets/floating
 import ./atlas { Atlas, core, height, width }
 import ./digits { Number, show }
 import ./geometry { Point }
@@ -12,6 +13,9 @@ const unfolding_ms = 2200
 
 // How far a key moves the sight while the whole map is showing.
 const stride = 10.0
+
+// In pixels. On a phone, a letter alone is too small to hit.
+const finger_reach = 16.0
 
 // `letters` has the index of each loop's letter and color. `on.hover` is given the number under the
 // mouse, and `on.pick` one that's clicked, tapped or reached by the keys.
@@ -28,8 +32,12 @@ pub view FlowMap(
   // The keyboard's pointer, which sets out from the traced number.
   var sight: Point? = none
 
+  // The loop whose letter is being pointed at, or was tapped.
+  var opened: Size? = none
+
   // The arrows are taken, since they pan the map.
   fn steer(event: KeyEvent) {
+    @opened = none  // Any key may take the letter out of view.
     if event.ctrl or event.alt or event.meta { return }
     angle = match event.code {
       "KeyW" => 0.0
@@ -44,15 +52,16 @@ pub view FlowMap(
     moved = from.toward(angle, stride / @zoom.scale)
     to = Point { x: moved.x.clamp(0.0, width), y: moved.y.clamp(0.0, height) }
     @sight = to
+    @opened = atlas.letter_near(to, core)
     @zoom = Zoom(scale: @zoom.scale, x: to.x / width, y: to.y / height)
     if atlas.number_near(to) is some(number) { on.pick(number) }
   }
 
-  fn number_at(event: PointerEvent) -> Number? {
-    atlas.number_near(Point {
-      x: event.x * width / event.width,
-      y: event.y * height / event.height,
-    })
+  fn number_at(event: PointerEvent) -> Number? { atlas.number_near(point_of(event)) }
+
+  fn letter_at(event: PointerEvent) -> Size? {
+    reach = if event.touch { max(core, finger_reach * width / event.width) } else { core }
+    atlas.letter_near(point_of(event), reach)
   }
 
   <Zoomable
@@ -61,16 +70,23 @@ pub view FlowMap(
     most={12.0}
     zoom={edit @zoom}
     on.keydown={steer(event)}
-    on.focusout={@sight = none}
+    on.focusout={(@sight, @opened) = (none, none)}
   >
     <div
       class="layers"
       role="presentation"
       class.flowing={time > 0.0}
-      on.pointermove={if not event.touch { on.hover(number_at(event)) }}
-      on.pointerleave={on.hover(none)}
+      on.pointermove={
+        if event.touch { return }
+        @opened = letter_at(event)
+        on.hover(number_at(event))
+      }
+      on.pointerleave={
+        @opened = none
+        on.hover(none)
+      }
       on.click={
-        @sight = none
+        (@sight, @opened) = (none, letter_at(event))
         if number_at(event) is some(number) { on.pick(number) }
       }
     >
@@ -91,6 +107,24 @@ pub view FlowMap(
       </svg>
     </div>
   </Zoomable>
+  if @opened is some(home) {
+    <Members cycle={atlas.flow.cycles[home]} index={letters[home]} key={home}/>
+  }
+}
+
+fn point_of(event: PointerEvent) -> Point {
+  Point { x: event.x * width / event.width, y: event.y * height / event.height }
+}
+
+// This floats over the map, since text inside the picture would be too small to read on a phone.
+view Members(cycle: [Number], index: Size) {
+  <floating.Panel
+    id="members"
+    anchor={:element(".home.loop-{index}")}
+    placement={floating.Placement { align: :center }}
+  >
+    <p class="digits members loop-{index}">{cycle.map(number => show(number)).join(" → ")}</p>
+  </floating.Panel>
 }
 
 // The bands appear one after another, from the loops outward.

@@ -49,7 +49,8 @@ pub view Solved(secret: Recipe) {
       />
       <p class="muted key">
         "Each dot is a number, joined to the one it turns into. The further out it lies, the more turns it takes. "
-        "Point at one, or tab to the map and steer with W, A, S and D."
+        "Point at one, or tab to the map and steer with W, A, S and D. "
+        "Point at a loop's letter, or tap it, to see its numbers."
       </p>
     </div>
     <div class="readings">

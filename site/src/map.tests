@@ -1,0 +1,79 @@
+import test_tabs { BrowserTab, css, open_blank_tab, wait }
+import ./player { games_key }
+
+with test_tabs
+
+const solved_game = `{"fiendish-81":{"game":{"fed":[0,115,118,119,128,541],`
+  + `"answer":["multiply_halves","gaps","swap_halves","add_digits"]}}}`
+
+const lettered: List<(Str, Text)> = [
+  ("C", "1163 → 6381 → 3251"),
+  ("D", "1325 → 3543 → 5463 → 2122 → 4254 → 2616 → 5661 → 5325 → 3431"),
+  ("E", "0387 → 5136 → 3595 → 3207 → 2428 → 5275"),
+]
+
+fn open_map(is_phone: Bool = false) -> BrowserTab {
+  tab = open_blank_tab()
+  if is_phone {
+    tab.add_touch_screen()
+    tab.resize(390, 800)
+  }
+
+  tab.store(:local, games_key, solved_game)
+  tab.visit("/?level=fiendish&no=81")
+  tab
+}
+
+fn home(label: Str) -> Text { css(".home text", text: label) }
+
+test "pointing at a loop's letter shows its numbers, from the smallest" {
+  set_time_limit(120s)
+  tab = open_map()
+  for (name, numbers) in lettered {
+    for elsewhere in [home("0000"), css(".key")] {
+      tab.hover(home(name))
+      expect tab.texts(css(".members")) == [numbers]
+      tab.hover(elsewhere)
+      expect tab.count(css(".members")) == 0
+    }
+  }
+}
+
+test "tapping a letter shows its numbers beside it, within a phone's screen, until the next tap" {
+  set_time_limit(120s)
+  tab = open_map(is_phone: true)
+  for (name, numbers) in lettered {
+    tab.tap(home(name))
+    wait(1s)
+    expect tab.texts(css(".members")) == [numbers]
+    (label, tapped) = (tab.bounding_box(css(".members")), tab.bounding_box(home(name)))
+    expect 0.0 <= label.x <= tapped.x <= label.x + label.width <= 390.0
+    expect 0.0 <= label.y and label.y + label.height <= 800.0
+    expect label.y - 30.0 < tapped.y < label.y + label.height + 30.0
+    expect not tab.overflows_horizontally(css("html, .members"))
+  }
+
+  tab.tap(each(home("0000"), css(".key")))
+  expect tab.count(css(".members")) == 0
+}
+
+test "a finger needn't land on the letter exactly" {
+  tab = open_map(is_phone: true)
+  (map, target) = (tab.bounding_box(css(".layers")), tab.bounding_box(home("D")))
+  tab.finger_down(css(".layers"), target.x - map.x - 10.0, target.y - map.y + target.height / 2.0)
+  tab.finger_up()
+  expect tab.texts(css(".members")) == [lettered[1].1]
+}
+
+test "the keyboard's sight shows a loop's numbers as it crosses the letter" {
+  set_time_limit(120s)
+  tab = open_map()
+
+  // A loop's first number is on the right of its letter.
+  tab.type("Follow a number", "1163")
+  tab.press_in("The map of all ten thousand numbers", "a")
+  expect tab.texts(css(".members")) == [lettered[0].1]
+  key = each("d", "escape")
+  for _ in 0..2 { tab.press(key) }
+  expect tab.count(css(".members")) == 0
+}
