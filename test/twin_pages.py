@@ -29,6 +29,8 @@ TWINS = [
     # These secrets have no step in common, and agree on the peek and on the wrong guess's report.
     ("tricky", 403, 1265, [2011, "Peek at 2011", "Sort down", GUESS, "Subtract start", *DIALOGS]),
     ("fiendish", 8754, 8995, [876, "Peek at 0876", "Sort up", GUESS, "Subtract start", *DIALOGS]),
+    # One begins with Sort up and the other with Halve, and both make 0251 into 0125.
+    ("fiendish", 8754, 8995, [251, "Look at 0251 after step 1", "Sort up", "Halve", *DIALOGS]),
 ]
 
 PATIENCE = 30  # In seconds, for a slow computer. Nothing waits this long unless it's going to fail.

@@ -7,12 +7,12 @@ import ./player { feed, pick }
 with test_tabs
 
 // The first turns come from a program in Python. 2737 is in a loop, so its turn is free.
-table Sample | typed: Str | first_turn: Str {
-  first      | "0001"     | "9001"
-  second     | "1234"     | "6913"
-  third      | "5092"     | "0739"
-  fourth     | "9870"     | "0919"
-  looping    | "2737"     | "4645"
+table Sample | typed: Str | first_turn: Str | sorted: Str {
+  first      | "0001"     | "9001"          | "0001"
+  second     | "1234"     | "6913"          | "1234"
+  third      | "5092"     | "0739"          | "0259"
+  fourth     | "9870"     | "0919"          | "0789"
+  looping    | "2737"     | "4645"          | "2377"
 }
 
 // Recipes with the same `effect` do the same to every number.
@@ -27,11 +27,20 @@ table Attempt    | tiles: Str                             | effect: Str {
 
 const secret = "Sort up,Subtract reverse"
 
-type Move = feed(Sample) | peek(Sample) | guess(Attempt) | clear | give_up | reload | change_tabs
+type Move =
+  | feed(Sample)
+  | peek(Sample)
+  | look(Sample)
+  | guess(Attempt)
+  | clear
+  | give_up
+  | reload
+  | change_tabs
 
 data Model {
   fed: List<Sample> = [],
   peeked: List<Sample> = [],
+  looked: List<Sample> = [],
   wrong: List<Text> = [],
   bench: Text = "",
   has_given_up: Bool = false,
@@ -46,11 +55,22 @@ fn make_move(tab: BrowserTab, edit model: Model, move: Move) {
     }
     :peek(sample) => {
       is_hidden = model.fed.has(sample) and sample != :looping and not model.peeked.has(sample)
-      is_offered = is_hidden and model.peeked.size < 3
+      is_offered = is_hidden and model.peeked.size + model.looked.size < 3
       expect tab.is_visible("Peek at {sample.typed}") == is_offered
       if is_offered {
         tab.click("Peek at {sample.typed}")
         model.peeked.push(sample)
+      }
+    }
+    :look(sample) => {
+      is_new = model.fed.has(sample) and not model.looked.has(sample)
+      is_offered = is_new and model.peeked.size + model.looked.size < 3 and not model.has_given_up
+      tab.type("Try it on", sample.typed)
+      button = "Look at {sample.typed} after step 1"
+      expect (tab.is_visible(button) and tab.is_enabled(button)) == is_offered
+      if is_offered {
+        tab.click(button)
+        model.looked.push(sample)
       }
     }
     :guess(attempt) => {
@@ -82,7 +102,7 @@ fn make_move(tab: BrowserTab, edit model: Model, move: Move) {
 }
 
 fn compare(tab: BrowserTab, model: Model) {
-  spent = model.fed.size + 10 * model.peeked.size + 5 * model.wrong.size
+  spent = model.fed.size + 10 * model.peeked.size + 20 * model.looked.size + 5 * model.wrong.size
   stars = if model.has_given_up { 0 } else if spent > 30 { 1 } else if spent > 15 { 2 } else { 3 }
   expect tab.texts(css(".spent")) == ["{spent} spent"] and tab.count(css(".earned")) == stars
   expect tab.attribute(css(".stars"), "aria-label") == "{stars} of 3 stars"
@@ -97,6 +117,8 @@ fn compare(tab: BrowserTab, model: Model) {
 
   expect tab.texts(css(".step b")).join(",") == model.bench
   expect tab.has_text(css(".bench"), "revealed recipe unfolds the map") == model.has_given_up
+  expect tab.texts(css(".seen"))
+    == model.looked.map(sample => "{sample.typed} after step 1 is {sample.sorted}")
 
   newest_first = model.fed.reversed()
   known = newest_first.filter(sample => sample == :looping or model.peeked.has(sample))
@@ -118,7 +140,9 @@ fn play_through(moves: [Move]) {
 // A game takes seconds to play, so a few long ones are drawn, and not hundreds of generated ones.
 test "games of random moves agree with the model" {
   set_time_limit(120s)
-  var rng = random.new(each(1, 2, 3, 4)), moves = List<Move>()
+  seed = each(1..=6)
+  has_looks = seed > 4
+  var rng = random.new(seed), moves = List<Move>()
   for _ in 0..24 {
     sample = Sample.all[rng.below(Sample.all.size)]
     moves.push(match rng.below(16) {
@@ -129,6 +153,8 @@ test "games of random moves agree with the model" {
       13 => :reload
       else => :change_tabs
     })
+
+    if has_looks and rng.below(4) == 0 { moves.push(:look(sample)) }
   }
 
   play_through(moves)
@@ -149,5 +175,14 @@ test "a coin over par costs a star, and a win at twice par keeps two" {
   play_through([
     :guess(:flip), :guess(:add), :guess(:backward), :feed(:first), :peek(:first), :feed(:second),
     :feed(:third), :feed(:fourth), :feed(:looping), :guess(:right),
+  ])
+}
+
+test "looks and peeks from two tabs share the three, and giving up ends only the looks" {
+  set_time_limit(120s)
+  play_through([
+    :look(:third), :feed(:third), :feed(:fourth), :feed(:looping), :look(:looping), :change_tabs,
+    :look(:looping), :peek(:third), each(Move.reload, Move.give_up), :look(:third), :change_tabs,
+    :peek(:fourth), :look(:fourth), :guess(:right),
   ])
 }
