@@ -88,9 +88,7 @@ pub fn loops_found(clues: [Clue]) -> List<List<Number>> {
 
 // What one turn of the machine is known to do to a number, which needn't have been fed itself.
 pub fn known_turn(clues: [Clue], number: Number) -> Number? {
-  claim (result is not none) == any clue in clues {
-    clue.fate.cycle.has(number) or (clue.number == number and shows_first_turn(clue))
-  }
+  claim (result is not none) == any clue in clues { shows_turn_of(clue, number) }
 
   claim every recipe: List<Step> {
     if clues.all(clue => is_true_of(clue, recipe)) and result is some(next) {
@@ -104,6 +102,10 @@ pub fn known_turn(clues: [Clue], number: Number) -> Number? {
   }
 
   none
+}
+
+spec fn shows_turn_of(clue: Clue, number: Number) -> Bool {
+  clue.fate.cycle.has(number) or (clue.number == number and shows_first_turn(clue))
 }
 
 // The machine turns `number` into `next`.
@@ -124,17 +126,48 @@ pub fn known_turns(clues: [Clue]) -> List<KnownTurn> {
   }
 
   var nexts = List<Number?>.filled(number_count, none)
-  for clue in clues {
-    for number in clue.fate.cycle { nexts[number] = turn_within(clue.fate.cycle, number) }
+  for done, clue in clues {
+    invariant follow_from(nexts, clues)
+    invariant every number in 0..10_000 {
+      (nexts[number] is not none) == any earlier in clues[..done] { shows_turn_of(earlier, number) }
+    }
+
+    spec before = nexts
+    for at, member in clue.fate.cycle {
+      invariant follow_from(nexts, clues)
+      invariant every number in 0..10_000 {
+        (nexts[number] is not none)
+          == (before[number] is not none or clue.fate.cycle[..at].has(number))
+      }
+
+      nexts[member] = turn_within(clue.fate.cycle, member)
+    }
+
     if clue.first_turn() is some(next) { nexts[clue.number] = next }
   }
 
   var turns = List<KnownTurn>()
   for number in 0..number_count {
+    invariant every known in turns { nexts[known.number] == known.next }
+    invariant every other in 0..10_000 {
+      turns.any(known => known.number == other) == (other < number and nexts[other] is not none)
+    }
+
     if nexts[number] is some(next) { turns.push(KnownTurn { number, next }) }
   }
 
   turns
+}
+
+// Any recipe that fits the clues has these turns, which are indexed by number.
+spec fn follow_from(nexts: [Number?], clues: [Clue]) -> Bool {
+  nexts.size == 10_000 and every recipe: List<Step> {
+    if clues.all(clue => is_true_of(clue, recipe)) {
+      every number in 0..10_000 {
+        nexts[number] is none or nexts[number] == turned(recipe, number)
+      }
+    }
+  }
 }
 
 pub fn KnownTurn.is_right_in(self, recipe: [Step]) -> Bool {

@@ -1,13 +1,15 @@
 // One player's attempt at one machine: what they've asked, what it cost, and how it ended.
 import json { Json }
-import ./clue { Clue, is_true_of, shows_first_turn }
+import ./clue { Clue, count_right, is_true_of, known_turns, shows_first_turn }
 import ./digits { Number }
-import ./fate { fate_of }
+import ./fate { after, fate_of }
 import ./look { Look, Spot }
 import ./machine { Machine }
 import ./miss { Miss, examine, is_true_report }
 import ./recipe { Recipe, are_same, collapses, turn, turned }
 import ./steps { Step }
+
+part proofs/game
 
 pub const feed_cost = 1
 pub const miss_cost = 5
@@ -79,6 +81,10 @@ pub fn Game.checked(self, machine: Machine) -> Game {
 
   claim every spot: Spot {
     result.looked.has(spot) == (@looked.has(spot) and is_in_reach(@fed, machine, spot))
+  }
+
+  claim if @looked.all_distinct(spot => spot) {
+    result.looked == @looked.filter(spot => is_in_reach(@fed, machine, spot))
   }
 
   claim result.misses == @misses.filter(miss => not agree(miss, machine.secret()))
