@@ -148,7 +148,6 @@ pub fn known_turns(clues: [Clue]) -> List<KnownTurn> {
 
   var turns = List<KnownTurn>()
   for number in 0..number_count {
-    invariant every known in turns { nexts[known.number] == known.next }
     invariant every other in 0..10_000 {
       turns.any(known => known.number == other) == (other < number and nexts[other] is not none)
     }

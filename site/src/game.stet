@@ -2,7 +2,7 @@
 import json { Json }
 import ./clue { Clue, count_right, is_true_of, known_turns, shows_first_turn }
 import ./digits { Number }
-import ./fate { after, fate_of }
+import ./fate { fate_of }
 import ./look { Look, Spot }
 import ./machine { Machine }
 import ./miss { Miss, examine, is_true_report }
