@@ -1,5 +1,7 @@
 .known :global(:is(th, td)) { height: auto; padding: 0.2rem 0.65rem }
 
+.known.long { max-height: 80dvh }
+
 .known-turn { color: var(--cream) }
 .known-turn:hover { color: var(--brass); text-decoration: underline }
 

@@ -2,12 +2,12 @@
 import icons { Icon }
 import extra/data_table
 import ./clue { KnownTurn, count_right }
-import ./digits { Number, number_count, show }
+import ./digits { Number, show }
 import ./recipe { turn }
 import ./session
 
-// A number has at most one row, so this page holds them all.
-const one_page = data_table.Query { page_size: number_count }
+// A longer list would make each tile slow, so it scrolls, and only the rows in view are drawn.
+const one_page = data_table.Query { page_size: 150 }
 
 // `on.pick` is given a number that the player wants to try their own recipe on.
 pub view KnownTurns(on.pick: Number) {
@@ -15,9 +15,22 @@ pub view KnownTurns(on.pick: Number) {
     data_table.column("turn", "Known turns", has_data: false),
     data_table.column("yours", "Yours gives", has_data: false),
   ]
-  live table = data_table.table(session.known, known => show(known.number), @columns, one_page)
+  live is_long = session.known.size > one_page.page_size
+  live table = data_table.table(
+    session.known,
+    known => show(known.number),
+    @columns,
+    one_page,
+    is_paged: not @is_long,
+  )
 
-  <data_table.Table table={@table} label="Known turns" cards={false} class="known">
+  <data_table.Table
+    table={@table}
+    label="Known turns"
+    cards={false}
+    class="known"
+    class.long={@is_long}
+  >
     view cell(known, field) {
       if field == "turn" {
         <button class="plain digits known-turn" on.click={on.pick(known.number)}>

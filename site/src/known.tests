@@ -1,4 +1,4 @@
-import test_tabs { css, open_tab }
+import test_tabs { BrowserTab, css, open_tab, wait }
 import ./player { feed, open_saved, pick }
 import ./recipe { kaprekar }
 
@@ -42,13 +42,29 @@ test "an empty recipe gets no marks or count, and choosing a turn tries its numb
   expect tab.value("Try it on") == "0919"
 }
 
+// The smallest numbers that the warm-up takes to 6174 in one turn, which the notebook fills in.
+fn one_turn_away(count: Size) -> List<Number> {
+  numbers = List<Number>.filled_by(digits.number_count, number => number)
+  numbers.filter(number => turn(kaprekar, number) == 6174)[..count]
+}
+
+fn open_fed(numbers: [Number]) -> BrowserTab {
+  fed = numbers.reversed().map(number => "{number}").join(",")
+  open_saved("/", `{"warm_up-1":{"game":{"fed":[` + fed + "]}}}")
+}
+
 test "more turns than a page of the notebook holds are all listed at once" {
-  fed = List<Number>
-    .filled_by(number_count, number => number)
-    .filter(number => turn(kaprekar, number) == 6174)[..120]
-  tab = open_saved(
-    "/",
-    `{"warm_up-1":{"game":{"fed":[` + fed.reversed().map(number => "{number}").join(",") + "]}}}",
-  )
-  expect tab.texts(css(".known-turn")) == (fed + [6174]).map(number => "{show(number)} → 6174")
+  fed = one_turn_away(120)
+  expect open_fed(fed).texts(css(".known-turn"))
+    == (fed + [6174]).map(number => "{show(number)} → 6174")
+}
+
+test "a very long list is all counted, and scrolls to its end" {
+  fed = one_turn_away(300)
+  tab = open_fed(fed)
+  pick(tab, ["Sort down", "Subtract reverse"])
+  expect fed.has(6174) and tab.texts(css(".turn-count")) == ["300 of 300 known turns right"]
+  tab.scroll_by(css(".known"), 0.0, 100_000.0)
+  wait(1s)
+  expect tab.texts(css(".known-turn")).last() == "{show(fed[299])} → 6174"
 }
