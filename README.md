@@ -47,11 +47,22 @@ Proved, for every input:
   wherever it was entered, and it has the first turn only if that was peeked at. A first turn that's
   read off a loop is the true one.
 - **A recipe fits a clue** exactly when a machine with that recipe could have given it.
-- **A game never has more than three peeks.** Until it's solved, a peek can be spent on just those
-  numbers that were fed and whose own clue doesn't show their first turn.
-- **A peek costs 10 coins, a new number 1, and a wrong guess 5.** A number that was fed before, or a
-  guess that does the same as an earlier wrong one, costs nothing. There are three stars within par,
-  two within twice par and one beyond that, but none after giving up.
+- **A look is true, and holds nothing but its number, its place and the one value.** A game gives out
+  just the looks that it paid for, in the order bought. Compared with a look, a recipe is too short
+  just when it has no step at that place, and otherwise its own value there decides.
+- **The known turns are true, and all there.** They're those of the found loops and the notebook's
+  first turns, once each and in rising order. A recipe's marks and its count are exact.
+- **A recipe that would win is never marked wrong,** whatever has been looked at. It fits every clue,
+  gets every known turn right, and is neither ruled out nor discarded. That the page doesn't draw a
+  different route as a mistake is only tested.
+- **A game never has more than three peeks and looks in all.** Until it's solved, a peek can be spent
+  on just those numbers that were fed and whose own clue doesn't show their first turn. Until it's
+  solved or given up, a look can be bought at just those that were fed or are in a found loop, after
+  any step but the last.
+- **A look costs 20 coins, a peek 10, a new number 1, and a wrong guess 5.** A number that was fed
+  before, a look that was bought before, or a guess that does the same as an earlier wrong one, costs
+  nothing. There are three stars within par, two within twice par and one beyond that, but none after
+  giving up.
 - **A guess wins exactly when one turn of it agrees with the secret on all 10,000 numbers,** however
   it's written.
 - **The report is about the latest wrong guess, and is true.** Its count is exact, and the number
@@ -67,11 +78,11 @@ Proved, for every input:
 - **Asking a game to reveal its secret** works only once it's solved or given up, and what it gives
   is the secret. The page gives up only after a yes in a dialog, and that the yes was about this
   machine is only tested.
-- **Checking a saved game drops a false win, or a miss that's really right,** and changes nothing
-  else. That the page checks each game that it loads is only tested.
+- **Checking a saved game drops a false win, a miss that's really right, or a look that couldn't have
+  been bought,** and keeps all the rest. That the page checks each game that it loads is only tested.
 
 The compiler also keeps the secret from the views. By the limits in package.stet, only game.stet can
-read a machine's secret, and only session.stet can invent a machine. By a claim in app.stet, just five
+read a machine's secret, and only session.stet can invent a machine. By a claim in app.stet, just six
 of game.stet's functions read it, and their claims say what they give out. That doesn't stop new code
 in machine.stet, or code that asks a made-up game, so the pages themselves are compared too (below).
 
@@ -84,9 +95,11 @@ Only tested:
 - All that the page draws and does, including that the map waits for a right guess. Page tests read
   back the notebook, the bench, the ring, the map and its figures, and try reloading, Back, a phone's
   screen and random clicks. They also play whole games in two tabs beside a plain model.
+- That at 390 by 800 the tiles, three looks' marks and both counts fit on one screen, and that a
+  loop's letter on the map shows its numbers to a mouse, a finger or the keys.
 - That until a machine is solved or given up, the page shows nothing of its secret beyond what the
   player has been told. test/twin_pages.py plays three pairs of machines that answer its moves alike,
-  through clues, a peek, a wrong guess and the dialogs, and compares every word and attribute.
+  through clues, a peek, a look, a wrong guess and the dialogs, and compares every word and attribute.
 - That a link keeps its machine. site/src/golden/machines.txt has 99 secrets with their spare tiles,
   from all four levels, and slow/every_machine.stet has checksums of all the numbered ones.
 - That the spare tiles are a fair draw, which is tried on 3,000 gentle machines.
@@ -112,6 +125,10 @@ Only tested:
   none is sold after giving up, though peeks still are.
 - An empty recipe is too short to tell beside a look. A recipe that fits every clue by another route
   is told that it may still win, unless it's been ruled out or sends everything to one place.
+- The counts and the looks come straight after the tiles, and the known turns come last on the bench.
+  More than 150 of those scroll in a box of their own.
+- A tab that's still running a version from before looks doesn't know them, so its next save drops
+  them from every game, with their cost.
 - Giving up forfeits the stars and puts the secret on the bench, and its dialog says that this replaces
   the player's recipe. Guessing the secret still unfolds the map. The bench says so until then, and
   gives its usual advice as well once the recipe has been edited.
@@ -156,14 +173,16 @@ site/src/proofs.
 
 | Part | Files |
 |-|-|
-| The rules, with the claims | digits, steps, recipe, fate, flow, machine, pairs, replaced, clue, game, miss |
+| The rules, with the claims | digits, steps, recipe, fate, flow, machine, pairs, replaced, clue, look, game, miss |
 | The map's geometry | geometry, packing, atlas, strokes, tide |
 | The state | address, session, damage |
-| Working a machine out | workshop, cabinet, gears, loops, notebook, bench, guessing |
+| Working a machine out | workshop, cabinet, gears, loops, notebook, bench, looking, known, guessing |
 | The solved machine | solved, map, tracing, playback |
 | The frame | app, masthead, score, help |
 
-The page uses Stet's look, icons, dialog, tooltips, data_table, sortable and zoomable. It leaves out
-widgets/tabs, since the levels are links to addresses, and widgets/toasts, since the report on a
-wrong guess has to stay in view, and the line about a damaged game has to outlast a reload and go
-from every tab at once.
+The page uses Stet's look, icons, dialog, tooltips, floating, data_table, sortable and zoomable. It
+leaves out widgets/tabs, since the levels are links to addresses, and widgets/toasts, since the report
+on a wrong guess has to stay in view, and the line about a damaged game has to outlast a reload and go
+from every tab at once. A loop's numbers on the map are in a floating panel and not a tooltip, since a
+press hides a tooltip and a tap has to show them. The looks are three sentences at most, so they're a
+plain list and not a data_table.
