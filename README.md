@@ -33,6 +33,12 @@ tap it, to see its numbers. You can also zoom in, or let all the numbers flow at
 
 Games are saved in the browser. The address names the machine, so a link challenges a friend.
 
+**My machines** lists those on which you've spent a coin, guessed or given up, by level and then by
+number, under the count of machines solved and their stars. A line has the coins spent and the stars,
+just as the machine's own page does, and choosing it opens that machine. Once the machine is solved or
+given up, the line also has its main loop, where the most numbers settle. In a tie, that's the loop
+with the smallest number. Opening the list costs nothing, and changes no game.
+
 ## The rules, and how they're kept
 
 Proved, for every input:
@@ -132,6 +138,14 @@ Only tested:
 - Giving up forfeits the stars and puts the secret on the bench, and its dialog says that this replaces
   the player's recipe. Guessing the secret still unfolds the map. The bench says so until then, and
   gives its usual advice as well once the recipe has been edited.
+- My machines keeps a main loop sealed until its machine is solved or given up, though the ticket asked
+  for one on every line. The loop and its count would be a free clue, and until then the page shows
+  nothing of a secret beyond what the player has been told. A machine that's been given up has its
+  loop, and is Unsolved until it's guessed.
+- The list goes by each game as its own page would show it. So it leaves out one that starts afresh,
+  and one whose only move was a false win.
+- On the map, a followed number's label moves up or down to keep clear of a loop's middle, so that
+  both can be read.
 - The solved screen doesn't show the notebook, though it stays saved, and a solved machine can't be
   played again.
 - Nobody else has to trust a score. Editing the saved text can change the coins and the peeks, and the
