@@ -144,7 +144,7 @@ Only tested:
   loop, and is Unsolved until it's guessed.
 - The list goes by each game as its own page would show it. So it leaves out one that starts afresh,
   and one whose only move was a false win.
-- On the map, a followed number's label moves up or down to keep clear of a loop's middle, so that
+- On the map, a followed number's label moves round its dot to keep clear of a loop's middle, so that
   both can be read.
 - The solved screen doesn't show the notebook, though it stays saved, and a solved machine can't be
   played again.

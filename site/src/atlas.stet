@@ -14,6 +14,14 @@ pub const height = 800.0
 // The radius that a loop is drawn at.
 pub const core = 22.0
 
+// The room that a number's label takes, and that a loop's middle does with the dots on its edge.
+const label_width = 52.0
+const label_height = 24.0
+const middle_radius = core + 4.0
+
+// The least space between a dot and its label.
+const label_gap = 9.0
+
 // `angle` and `distance` are measured from the middle of the number's disc. `catchment` counts the
 // number itself and all that pass through it on their way to the loop.
 pub data Site { point: Point, angle: F64, distance: F64, catchment: Int }
@@ -66,6 +74,32 @@ pub fn Atlas.letter_near(self, point: Point, reach: F64) -> Size? {
   home = try homes.min_by(home => @discs[home].center.distance_to(point))
   is_near = @discs[home].center.distance_to(point) <= reach
   if is_near and @flow.cycles[home].size > 1 { home } else { none }
+}
+
+// The center of a number's label, which is the nearest place round its dot that has room.
+pub fn Atlas.label_place(self, number: Number) -> Point {
+  dot = @sites[number].point
+  var gap = label_gap
+  while gap < width {
+    (across, down) = (gap + label_width / 2.0, gap + label_height / 2.0)
+    for (dx, dy) in [(0.0, -down), (0.0, down), (across, 0.0), (-across, 0.0)] {
+      place = Point { x: dot.x + dx, y: dot.y + dy }
+      if @has_room_for_label(place) { return place }
+    }
+
+    gap += 1.0
+  }
+
+  panic("the loops' middles can't fill the map")
+}
+
+fn Atlas.has_room_for_label(self, place: Point) -> Bool {
+  (across, down) = (label_width / 2.0, label_height / 2.0)
+  is_in_frame = across <= place.x <= width - across and down <= place.y <= height - down
+  is_in_frame and @discs.all(disc => {
+    (place.x - disc.center.x).abs() >= middle_radius + across
+      or (place.y - disc.center.y).abs() >= middle_radius + down
+  })
 }
 
 // The outer edge of each band, from the loop's own. A crowded band gets more room.

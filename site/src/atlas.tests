@@ -27,3 +27,15 @@ test "a point picks the nearest dot, and empty sky picks none" {
   expect atlas.number_near(atlas.sites[3524].point) == 3524
   expect atlas.number_near(Point { x: 1.0, y: 1.0 }) is none
 }
+
+test "every number's label is in the frame, near its dot and clear of each loop's middle" {
+  atlas = chart(survey(invent(Level.all[each(0..4)], each(1, 2, 81)).secret()))
+  for number, site in atlas.sites {
+    label = atlas.label_place(number)
+    expect 26.0 <= label.x <= width - 26.0 and 7.0 <= label.y <= height - 7.0
+    expect 20.0 < label.distance_to(site.point) < 45.0
+    for disc in atlas.discs {
+      expect (label.x - disc.center.x).abs() > 51.0 or (label.y - disc.center.y).abs() > 37.0
+    }
+  }
+}

@@ -77,3 +77,14 @@ test "the keyboard's sight shows a loop's numbers as it crosses the letter" {
   for _ in 0..2 { tab.press(key) }
   expect tab.count(css(".members")) == 0
 }
+
+test "no loop's middle covers the label of the number that's followed" {
+  set_time_limit(120s)
+  tab = open_map(is_phone: each(false, true))
+  for number in ["0541", "4254", "1163", "0000"] {
+    tab.type("Follow a number", number)
+    expect tab.texts(css(".route text")) == [number]
+    label = tab.bounding_box(css(".route text"))
+    expect tab.bounding_boxes(css(".home")).all(middle => not middle.overlaps(label))
+  }
+}

@@ -12,6 +12,7 @@ text {
   paint-order: stroke;
   font: 700 19px var(--font-digits);
   text-anchor: middle;
+  dominant-baseline: central;
 }
 
 label {

@@ -1,6 +1,6 @@
 // Following one number home, on the map and in words.
 import icons { Icon }
-import ./atlas { Atlas, width }
+import ./atlas { Atlas }
 import ./digits { Number, read, show }
 import ./flow { Flow }
 import ./loops { letter }
@@ -10,6 +10,7 @@ import ./strokes { curve_from }
 pub view Route(atlas: Atlas, number: Number) {
   live stops = atlas.flow.way_home(number)
   live start = atlas.sites[number].point
+  live label = atlas.label_place(number)
   live line = @stops[..@stops.size - 1].map(stop => curve_from(atlas, stop).svg()).join("")
 
   <g class="route">
@@ -19,12 +20,7 @@ pub view Route(atlas: Atlas, number: Number) {
       <circle cx={atlas.sites[stop].point.x} cy={atlas.sites[stop].point.y} r="2.6"/>
     }
     <circle class="start" cx={@start.x} cy={@start.y} r="7"/>
-    <text
-      x={@start.x.clamp(30.0, width - 30.0)}
-      y={@start.y + (if @start.y < 40.0 { 28.0 } else { -14.0 })}
-    >
-      {show(number)}
-    </text>
+    <text x={@label.x} y={@label.y}>{show(number)}</text>
   </g>
 }
 

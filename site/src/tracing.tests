@@ -1,5 +1,5 @@
 import test_tabs { BrowserTab, css, open_tab }
-import ./atlas { chart }
+import ./atlas { chart, width }
 import ./flow { survey }
 import ./geometry { Point }
 import ./player { feed, solve_warm_up }
