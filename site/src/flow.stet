@@ -49,6 +49,23 @@ spec fn is_true_course(
 // How many numbers end up in this loop, counting its own.
 pub fn Flow.basin_size(self, home: Size) -> Int { @courses.count(course => course.home == home) }
 
+// A loop, and how many of the ten thousand numbers settle there.
+pub data Basin { cycle: List<Number>, size: Int }
+
+// The loop where the most numbers settle. In a tie, it's the one with the smallest number.
+pub fn main_basin(recipe: [Step]) -> Basin {
+  flow = survey(recipe)
+  var best = Basin { cycle: flow.cycles[0], size: flow.basin_size(0) }
+  for home, cycle in flow.cycles {
+    size = flow.basin_size(home)
+    if size > best.size or (size == best.size and cycle[0] < best.cycle[0]) {
+      best = Basin { cycle, size }
+    }
+  }
+
+  best
+}
+
 // The most turns that any number takes to settle.
 pub fn Flow.longest(self) -> Int {
   claim every course in @courses { course.turns <= result }

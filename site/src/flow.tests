@@ -19,3 +19,18 @@ test "each loop is listed once, however it's entered" {
   expect shapes == [(1, 100), (2, 2602), (4, 4833), (5, 2465)]
   expect flow.longest() == 9
 }
+
+test "the main loop is the one where the most numbers settle" {
+  expect main_basin(kaprekar) == Basin { cycle: [6174], size: 9990 }
+  expect main_basin([:gaps, :flip]) == Basin { cycle: [9999], size: 10_000 }
+  expect main_basin([:double, :add_start, :gaps]) == Basin { cycle: [22, 606, 7777], size: 5366 }
+}
+
+test "a tie goes to the loop with the smallest number, and not to the one that's reached first" {
+  recipe: List<Step> = [:add_digits, :flip, :add_start]
+  expect main_basin(recipe) == Basin { cycle: [9966, 9969], size: 2222 }
+
+  flow = survey(recipe)
+  first_tied = List.filled_by(flow.cycles.size, home => flow.basin_size(home)).find(2222)
+  expect first_tied is some(home) and flow.cycles[home][0] > 9966
+}
