@@ -104,6 +104,9 @@ pub fn Game.checked(self, machine: Machine) -> Game {
 
 pub fn Game.is_solved(self) -> Bool { @answer is not none }
 
+// Whether the player has spent a coin, guessed or given up.
+pub fn Game.is_played(self) -> Bool { @spent() > 0 or @is_solved() or @has_given_up }
+
 // A look uses a peek too.
 pub fn Game.peeks_left(self) -> Int {
   claim result == 3 - @peeked.size - @looked.size

@@ -6,6 +6,7 @@ import ./clue { Clue, known_turns, loops_found }
 import ./damage { Warning, damage_in }
 import ./digits { Number }
 import ./game { Game }
+import ./history { saved_name }
 import ./look { Spot }
 import ./machine { invent }
 import ./recipe { Recipe }
@@ -27,15 +28,11 @@ live earlier = storage.slot(earlier_key, Map<Text, Progress>(), from_text: read_
 // Each machine that's been touched has an entry, under its name.
 live saved = storage.slot(saved_key, @earlier.value, from_text: read_entries)
 
-// A replaced machine's entry has a new name, so that no version of the page, even in a tab that was
-// left open, shows a game against a secret that it wasn't about.
-live is_replaced = was_replaced(address.level, address.serial)
-live entry_name = if @is_replaced { "{address.name}-replacement" } else { address.name }
-
+live entry_name = saved_name(address.level, address.serial)
 live progress = @saved.value.get(@entry_name) else Progress {}
 
 // Whether there's still a game that was about this machine's earlier secret.
-pub live has_outdated_game = @is_replaced and @saved.value.has(address.name)
+pub live has_outdated_game = was_replaced(address.level, address.serial) and @saved.value.has(address.name)
 
 // `decode_saved` has the compiler go on checking that old games can be read.
 fn read_entries(text: Str) -> Map<Text, Progress>? {

@@ -1,0 +1,91 @@
+// The list of the machines that have been played, as it follows from the saved games.
+import fields
+import ./flow { Basin, main_basin }
+import ./game { Game }
+import ./machine { Level, Machine, Serial }
+import ./replaced { was_replaced }
+
+// What a machine's game is saved under. A replaced machine has a new name, so that no version of
+// the page, even in a tab that was left open, shows a game against a secret that it wasn't about.
+pub fn saved_name(level: Level, serial: Serial) -> Text {
+  if was_replaced(level, serial) {
+    "{level.name}-{serial}-replacement"
+  } else {
+    "{level.name}-{serial}"
+  }
+}
+
+// A game as it was saved, so it has yet to be checked against its machine.
+pub data Entry { level: Level, serial: Serial, game: Game }
+
+// Each machine is looked up as its own page does it, so a name that no page would read is left out.
+pub fn entries_in(games: Map<Text, Game>) -> List<Entry> {
+  var entries = List<Entry>()
+  for level in Level.all {
+    for serial in 1..=(if level == :warm_up { 1 } else { 9999 }) {
+      if games.get(saved_name(level, serial)) is some(game) and game.is_played() {
+        entries.push(Entry { level, serial, game })
+      }
+    }
+  }
+
+  entries
+}
+
+// `stars` is none until the machine is solved, and `main_loop` while its secret is sealed.
+pub data Standing { spent: Int, stars: Int?, main_loop: Basin? }
+pub Standing is fields.Fields
+
+// An entry that's been checked. It has no standing if that left nothing played.
+pub data Verdict { entry: Entry, standing: Standing? }
+
+pub fn Entry.judge(self, machine: Machine) -> Verdict {
+  game = @game.checked(machine)
+  if not game.is_played() { return Verdict { entry: self, standing: none } }
+  standing = Standing {
+    spent: game.spent(),
+    stars: if game.is_solved() { game.stars(@level.par) } else { none },
+    main_loop: game.revealed(machine).map(secret => main_basin(secret)),
+  }
+
+  Verdict { entry: self, standing }
+}
+
+// The latest verdict on each machine. Inventing a machine is slow, so these are kept.
+pub type Verdicts = Map<(Level, Int), Verdict>
+
+// A verdict counts only while its game is still the one that's saved.
+pub fn Entry.verdict_in(self, verdicts: Verdicts) -> read Verdict? {
+  verdict = try verdicts.get((@level, @serial))
+  if verdict.entry == self { verdict } else { none }
+}
+
+// `standing` is none while the game is being checked.
+pub data Line { level: Level, serial: Serial, standing: Standing? }
+pub Line is fields.Fields
+
+pub fn lines_of(entries: [Entry], verdicts: Verdicts) -> List<Line> {
+  entries.filter_map(entry => entry.line(verdicts))
+}
+
+fn Entry.line(self, verdicts: Verdicts) -> Line? {
+  verdict = @verdict_in(verdicts)
+    else return Line { level: @level, serial: @serial, standing: none }
+  Line { level: @level, serial: @serial, standing: try verdict.standing }
+}
+
+pub data Totals { solved: Int = 0, stars: Int = 0 }
+
+// There are none until every line has been checked, since they could be too low.
+pub fn totals_of(lines: [Line]) -> Totals? {
+  var totals = Totals {}
+  for line in lines {
+    standing = try line.standing
+    if standing.stars is some(stars) {
+      totals.solved += 1
+      totals.stars += stars
+    }
+  }
+
+  totals
+}
