@@ -1,5 +1,3 @@
-.opener { flex: none }
-
 .help { width: min(40rem, 100% - 1.5rem); max-width: none }
 
 header {

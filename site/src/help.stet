@@ -8,7 +8,7 @@ import ./session
 pub view HelpButton() {
   var is_open = false
 
-  <button class="ghost opener" aria-label="How to play" on.click={@is_open = true}>
+  <button class="ghost" aria-label="How to play" on.click={@is_open = true}>
     <Icon name={icons.book_open}/><span class="wide-only">"How to play"</span>
   </button>
   if @is_open {

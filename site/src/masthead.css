@@ -9,6 +9,8 @@
 h1 { font-size: clamp(1.45rem, 4vw, 2.1rem) }
 hgroup p { margin-top: 0.2rem; color: var(--muted-foreground) }
 
+.openers { display: flex; flex: none }
+
 .bar {
   display: flex;
   flex-wrap: wrap;

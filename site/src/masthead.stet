@@ -3,6 +3,7 @@ import icons { Icon }
 import ./address { last_serial, link, next_link }
 import ./help { HelpButton }
 import ./machine { Level, Serial }
+import ./my_machines { MachinesButton }
 import ./score { Score }
 
 pub view Masthead() {
@@ -13,7 +14,7 @@ pub view Masthead() {
         "A machine repeats a secret recipe. Feed it numbers, see where they end up, and work the recipe out."
       </p>
     </hgroup>
-    <HelpButton/>
+    <div class="openers"><MachinesButton/><HelpButton/></div>
   </header>
   <div class="bar">
     <nav class="levels" aria-label="Levels">

@@ -4,15 +4,21 @@ import ./address
 import ./session
 
 pub view Score() {
-  live stars = session.game.stars(address.level.par)
-
   <p class="score">
-    <span class="spent"><b>"{session.game.spent()}"</b>" spent"</span>
+    <Spent coins={session.game.spent()}/>
     <span class="par muted">"par {address.level.par}"</span>
-    <span class="stars" role="img" aria-label="{@stars} of 3 stars">
-      for place in 0..3 {
-        <span class.earned={place < @stars}><Icon name={icons.star}/></span>
-      }
-    </span>
+    <Stars count={session.game.stars(address.level.par)}/>
   </p>
+}
+
+pub view Spent(coins: Int) {
+  <span class="spent"><b>"{coins}"</b>" spent"</span>
+}
+
+pub view Stars(count: Int) {
+  <span class="stars" role="img" aria-label="{count} of 3 stars">
+    for place in 0..3 {
+      <span class.earned={place < count}><Icon name={icons.star}/></span>
+    }
+  </span>
 }

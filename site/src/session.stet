@@ -1,12 +1,13 @@
 // The machine that's on the page, and the player's game with it, which is saved at each move.
 import json { Json }
 import storage
+import worker
 import ./address
 import ./clue { Clue, known_turns, loops_found }
 import ./damage { Warning, damage_in }
 import ./digits { Number }
 import ./game { Game }
-import ./history { saved_name }
+import ./history { Entry, Verdict, Verdicts, entries_in, lines_of, saved_name }
 import ./look { Spot }
 import ./machine { invent }
 import ./recipe { Recipe }
@@ -151,4 +152,31 @@ pub fn set_draft(steps: [Step]) { change(it => it.draft = steps) }
 pub fn toggle(step: Step) {
   set_draft(if @draft.has(step) { @draft.filter(other => other != step) } else { @draft + [step] })
   drop_outdated_game()
+}
+
+// These outlast the list, so that it has only the games that have changed to check next time.
+var verdicts: Verdicts = Map()
+
+const batch_size = 8
+
+// The lines of My machines. This lasts only while the list is open, so it adds nothing to a move.
+pub helper played_machines() {
+  live entries = entries_in(Map.of(@saved.value.keys(), name => (name, @saved.value[name].game)))
+  pub live lines = lines_of(@entries, @verdicts)
+
+  // Each game's machine has to be invented again, which for a long history would freeze the page.
+  task check_games {
+    restart on @entries
+
+    unchecked = @entries.filter(entry => entry.verdict_in(@verdicts) is none)
+    for chunk in unchecked.chunks(batch_size) {
+      batch: List<Entry> = chunk
+      judged = (await worker.run(() => judge_all(batch))) else judge_all(batch)
+      for verdict in judged { @verdicts[(verdict.entry.level, verdict.entry.serial)] = verdict }
+    }
+  }
+}
+
+fn judge_all(entries: [Entry]) -> List<Verdict> {
+  entries.map(entry => entry.judge(invent(entry.level, entry.serial)))
 }

@@ -1,0 +1,18 @@
+.my-machines { width: min(54rem, 100% - 1.5rem); max-width: none }
+
+header {
+  display: flex;
+  align-items: center;
+  justify-content: space-between;
+}
+
+.blank { color: var(--muted-foreground) }
+.totals { color: var(--brass); font-weight: 600 }
+.cycle { color: var(--cream); font-size: 0.9rem }
+.settled { white-space: nowrap }
+
+/* The lines scroll under the heading and the totals. */
+.lines { max-height: calc(100dvh - 14rem) }
+
+/* On a phone's card, the loop has a row to itself. */
+.lines :global(td.wrap) { grid-column: 1 / -1 }

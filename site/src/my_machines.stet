@@ -1,0 +1,99 @@
+// The list of the machines that the player has played, and the button that opens it.
+import icons { Icon }
+import extra/data_table
+import widgets/dialog
+import ./address { link }
+import ./digits { show }
+import ./flow { Basin }
+import ./history { Line, Standing, totals_of }
+import ./score { Spent, Stars }
+import ./session
+
+// Of a longer list, only the lines in view are drawn.
+const one_page = data_table.Query { page_size: 150 }
+
+pub view MachinesButton() {
+  var is_open = false
+
+  <button class="ghost" aria-label="My machines" on.click={@is_open = true}>
+    <Icon name={icons.list}/><span class="wide-only">"My machines"</span>
+  </button>
+  if @is_open {
+    <dialog.Dialog class="my-machines" aria-label="My machines" on.close={@is_open = false}>
+      <header>
+        <h2>"My machines"</h2>
+        <button class="icon ghost" aria-label="Close" on.click={@is_open = false}>
+          <Icon name={icons.x}/>
+        </button>
+      </header>
+      <Played on.choose={@is_open = false}/>
+    </dialog.Dialog>
+  }
+}
+
+view Played(on.choose) {
+  live played = session.played_machines()
+  live columns = [
+    data_table.column("machine", "Machine", has_data: false),
+    data_table.column("coins", "Coins", cell_class: "card-top", has_data: false),
+    data_table.column("stars", "Stars", cell_class: "card-top", has_data: false),
+    data_table.column("loop", "Main loop", cell_class: "wrap", has_data: false),
+  ]
+  live table = data_table.table(
+    @played.lines,
+    line => title(line),
+    @columns,
+    one_page,
+    is_paged: @played.lines.size <= one_page.page_size,
+  )
+
+  if @played.lines.is_empty() {
+    <p class="blank">
+      "Nothing has been played yet. A machine is listed here once you spend a coin on it, guess or give up."
+    </p>
+  } else {
+    <p class="totals" role="status">
+      if totals_of(@played.lines) is some(totals) {
+        "{totals.solved.with_commas()} solved · {totals.stars.with_noun("star", "stars")}"
+      } else {
+        "Checking your games…"
+      }
+    </p>
+    <data_table.Table table={@table} label="Machines played" class="lines">
+      view cell(line, field) {
+        if field == "machine" {
+          <a class="row-link" href={link(line.level, line.serial)} on.click={on.choose()}>
+            {title(line)}
+          </a>
+        } else if line.standing is some(standing) {
+          <Cell standing={standing} field={field}/>
+        } else if field == "loop" {
+          <span class="muted">"Checking…"</span>
+        }
+      }
+    </data_table.Table>
+  }
+}
+
+fn title(line: Line) -> Text {
+  if line.level == :warm_up { line.level.title } else { "{line.level.title} No. {line.serial}" }
+}
+
+view Cell(standing: Standing, field: Str) {
+  match field {
+    "coins" => <Spent coins={standing.spent}/>
+    "stars" => if standing.stars is some(stars) { <Stars count={stars}/> } else { "Unsolved" }
+    else => if standing.main_loop is some(basin) {
+      <MainLoop basin={basin}/>
+    } else {
+      <span class="muted">"Sealed until it's solved or given up"</span>
+    }
+  }
+}
+
+view MainLoop(basin: Basin) {
+  <span>
+    <span class="digits cycle">{basin.cycle.map(number => show(number)).join(" → ")}</span>
+    ", "<span class="muted settled">"where {basin.size.with_commas()} settle"</span>
+  </span>
+}

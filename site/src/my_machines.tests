@@ -1,0 +1,145 @@
+import test_tabs { BrowserTab, becomes_true, css, open_tab, wait }
+import ./player { feed, games_key, open_saved, pick, solve_warm_up }
+
+with test_tabs
+
+const guess = "Guess this recipe"
+
+fn wait_for_list(tab: BrowserTab) {
+  expect becomes_true(10s, () => not tab.has_text(css("dialog"), "Checking"))
+}
+
+fn open_list(tab: BrowserTab) {
+  tab.click("My machines")
+  wait_for_list(tab)
+}
+
+// The totals and then each line, with its stars as a screen reader hears them.
+fn listed(tab: BrowserTab) -> List<Text> {
+  var found = tab.texts(css(".totals"))
+  for i, name in tab.texts(css(".row-link")) {
+    row = ".lines tbody tr:nth-child({i + 1} of :has(.row-link))"
+    cells = tab.texts(css("{row} td"))
+    stars = if tab.count(css("{row} .stars")) == 0 {
+      cells[2]
+    } else {
+      tab.name_of(css("{row} .stars"))
+    }
+
+    found.push("{name} | {cells[1]} | {stars} | {cells[3]}")
+  }
+
+  found
+}
+
+fn says_nothing_played(tab: BrowserTab) -> Bool {
+  tab.has_text(css("dialog"), "Nothing has been played") and listed(tab) == []
+}
+
+test "opening a machine and picking a step isn't playing it" {
+  tab = open_tab("/?level=tricky&no=1")
+  tab.click("Halve")
+  open_list(tab)
+  expect says_nothing_played(tab)
+}
+
+test "a solved warm-up has its coins, its stars and its main loop" {
+  tab = open_tab("/")
+  feed(tab, "3524")
+  solve_warm_up(tab)
+  open_list(tab)
+  expect listed(tab)
+    == ["1 solved · 3 stars", "Warm-up | 1 spent | 3 of 3 stars | 6174, where 9,990 settle"]
+}
+
+test "lines go by level and number, and choosing one opens its machine" {
+  set_time_limit(120s)
+  tab = open_tab("/?level=tricky&no=10")
+  pick(tab, ["Double", "Add start", "Digit gaps", guess])
+
+  tab.visit("/?level=tricky&no=9")
+  feed(tab, "1234")
+  pick(tab, ["Peek at 1234", "Look at 1234 after step 1"])
+  pick(tab, ["Halve", "Add digit sum", "Take from 9999", guess])
+
+  tab.visit("/?level=gentle&no=1")
+  feed(tab, "1234")
+  tab.type("Try it on", "7291")
+  pick(tab, ["Look at 7291 after step 1", "Subtract reverse", "Rotate", guess])
+
+  open_list(tab)
+  expect listed(tab) == [
+    "3 solved · 7 stars",
+    "Gentle No. 1 | 21 spent | 2 of 3 stars | 0928 → 6382 → 5463 → 8181 → 3636 → 2737 → 3655, where 3,290 settle",
+    "Tricky No. 9 | 31 spent | 2 of 3 stars | 6655 → 6657, where 5,026 settle",
+    "Tricky No. 10 | 0 spent | 3 of 3 stars | 0022 → 0606 → 7777, where 5,366 settle",
+  ]
+
+  tab.click("Tricky No. 9")
+  expect tab.count(css("dialog")) == 0 and tab.address() == "/?level=tricky&no=9"
+  expect tab.count(css(".basins")) == 1 and tab.texts(css(".spent")) == ["31 spent"]
+}
+
+test "of two loops that tie, the line has the one with the smallest number" {
+  tab = open_tab("/?level=tricky&no=132")
+  pick(tab, ["Add digit sum", "Take from 9999", "Add start", guess])
+  open_list(tab)
+  expect listed(tab)[1..]
+    == ["Tricky No. 132 | 0 spent | 3 of 3 stars | 9966 → 9969, where 2,222 settle"]
+}
+
+test "a main loop is sealed until giving up, and the guess after that solves it with no stars" {
+  set_time_limit(120s)
+  tab = open_tab("/?level=fiendish&no=2")
+  feed(tab, "0907")
+  open_list(tab)
+  expect listed(tab) == [
+    "0 solved · 0 stars",
+    "Fiendish No. 2 | 1 spent | Unsolved | Sealed until it's solved or given up",
+  ]
+
+  // Choosing the machine that's already open closes the list too.
+  pick(tab, ["Fiendish No. 2", "Give up", "Break them"])
+  open_list(tab)
+  expect listed(tab)
+    == ["0 solved · 0 stars", "Fiendish No. 2 | 1 spent | Unsolved | 0000, where 7,217 settle"]
+
+  pick(tab, ["Close", guess])
+  open_list(tab)
+  expect listed(tab)
+    == ["1 solved · 0 stars", "Fiendish No. 2 | 1 spent | 0 of 3 stars | 0000, where 7,217 settle"]
+}
+
+test "games that start afresh aren't listed, and the list leaves the saved text as it was" {
+  text = `{"tricky-82":{"game":{"fed":[1],"answer":["take_reverse","add_start","take_start"]}},`
+    + `"tricky-1":{"game":{"fed":[1,2,3,4],"peeked":[1,2,3,4]}},`
+    + `"gentle-3":{"game":{"fed":[1234],"answer":["gaps","flip"]}}}`
+  key = each(games_key, "progress")
+  tab = open_saved("/", text, key: key)
+  keys = tab.stored_keys(:local)
+  open_list(tab)
+  expect listed(tab)
+    == ["1 solved · 3 stars", "Gentle No. 3 | 1 spent | 3 of 3 stars | 9999, where 10,000 settle"]
+
+  tab.press("escape")
+  expect tab.count(css("dialog")) == 0
+  expect tab.stored(:local, key) == text and tab.stored_keys(:local) == keys
+}
+
+test "an open list gains another tab's win, and fits a phone" {
+  set_time_limit(120s)
+  tab = open_tab("/")
+  tab.resize(390, 800)
+  open_list(tab)
+  expect says_nothing_played(tab)
+
+  pick(open_tab("/?level=tricky&no=82"), ["Halve", "Add start", "Add reverse", guess])
+  wait_for_list(tab)
+  expect listed(tab) == [
+    "1 solved · 3 stars",
+    "Tricky No. 82 | 0 spent | 3 of 3 stars | 2211 → 9449 → 7887, where 6,148 settle",
+  ]
+  expect not tab.overflows_horizontally(css("html, dialog, .lines"))
+  box = tab.bounding_box(css("dialog"))
+  expect 0.0 <= box.x and box.x + box.width <= 390.0
+}
