@@ -7,7 +7,7 @@ header {
 }
 
 .blank { color: var(--muted-foreground) }
-.totals { color: var(--brass); font-weight: 600 }
+.totals { margin-bottom: 0.5rem; color: var(--brass); font-weight: 600 }
 .cycle { color: var(--cream); font-size: 0.9rem }
 .settled { white-space: nowrap }
 

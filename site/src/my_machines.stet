@@ -34,9 +34,9 @@ pub view MachinesButton() {
 view Played(on.choose) {
   live played = session.played_machines()
   live columns = [
-    data_table.column("machine", "Machine", has_data: false),
-    data_table.column("coins", "Coins", cell_class: "card-top", has_data: false),
-    data_table.column("stars", "Stars", cell_class: "card-top", has_data: false),
+    data_table.column("machine", "Machine", width: 160, has_data: false),
+    data_table.column("coins", "Coins", width: 135, cell_class: "card-top", has_data: false),
+    data_table.column("stars", "Stars", width: 95, cell_class: "card-top", has_data: false),
     data_table.column("loop", "Main loop", cell_class: "wrap", has_data: false),
   ]
   live table = data_table.table(

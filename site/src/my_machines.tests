@@ -143,3 +143,41 @@ test "an open list gains another tab's win, and fits a phone" {
   box = tab.bounding_box(css("dialog"))
   expect 0.0 <= box.x and box.x + box.width <= 390.0
 }
+
+// Gentle machines repeat every 25, so these all have the secret of No. 1.
+fn many_wins(count: Size) -> Text {
+  won = `{"game":{"fed":[1],"answer":["take_reverse","rotate"]}}`
+  "\{{List.filled_by(count, i => "\"gentle-{1 + 25 * i}\":{won}").join(",")}}"
+}
+
+test "a long list is all counted, and scrolls to its last line" {
+  set_time_limit(120s)
+  tab = open_saved("/", many_wins(160))
+  tab.resize(each(390, 1280), 800)
+  open_list(tab)
+  expect tab.texts(css(".totals")) == ["160 solved · 480 stars"]
+    and tab.count(css(".row-link")) < 50
+  expect not tab.overflows_horizontally(css("html, dialog, .lines"))
+
+  for _ in 0..3 { tab.scroll_by(css(".lines"), 0.0, 100_000.0) }
+  tab.click("Gentle No. 3976")
+  expect tab.address() == "/?level=gentle&no=3976" and tab.is_visible("You worked it out")
+}
+
+test "games are checked only while the list is open, and only once" {
+  tab = open_saved("/", many_wins(2))
+  feed(tab, "1")
+  wait(1s)
+  tab.click("My machines")
+  expect tab.count(css("td"), showing: "Checking…") == 3 and tab.is_visible("Checking your games…")
+
+  wait_for_list(tab)
+  tab.click("Close")
+  feed(tab, "2")
+  wait(1s)
+  tab.click("My machines")
+  expect tab.count(css("td"), showing: "Checking…") == 1
+  expect tab.texts(css("dialog .spent")) == ["1 spent", "1 spent"]
+  wait_for_list(tab)
+  expect tab.texts(css("dialog .spent")) == ["2 spent", "1 spent", "1 spent"]
+}

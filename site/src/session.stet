@@ -33,7 +33,8 @@ live entry_name = saved_name(address.level, address.serial)
 live progress = @saved.value.get(@entry_name) else Progress {}
 
 // Whether there's still a game that was about this machine's earlier secret.
-pub live has_outdated_game = was_replaced(address.level, address.serial) and @saved.value.has(address.name)
+pub live has_outdated_game =
+  was_replaced(address.level, address.serial) and @saved.value.has(address.name)
 
 // `decode_saved` has the compiler go on checking that old games can be read.
 fn read_entries(text: Str) -> Map<Text, Progress>? {
@@ -157,7 +158,7 @@ pub fn toggle(step: Step) {
 // These outlast the list, so that it has only the games that have changed to check next time.
 var verdicts: Verdicts = Map()
 
-const batch_size = 8
+const batch_size = 4
 
 // The lines of My machines. This lasts only while the list is open, so it adds nothing to a move.
 pub helper played_machines() {
@@ -165,15 +166,20 @@ pub helper played_machines() {
   pub live lines = lines_of(@entries, @verdicts)
 
   // Each game's machine has to be invented again, which for a long history would freeze the page.
+  // So workers do that, and stop when the list closes.
   task check_games {
     restart on @entries
 
     unchecked = @entries.filter(entry => entry.verdict_in(@verdicts) is none)
-    for chunk in unchecked.chunks(batch_size) {
-      batch: List<Entry> = chunk
-      judged = (await worker.run(() => judge_all(batch))) else judge_all(batch)
-      for verdict in judged { @verdicts[(verdict.entry.level, verdict.entry.serial)] = verdict }
-    }
+    _ = await all_of(unchecked.chunks(batch_size).list(), batch => await check_batch(batch))
+  }
+}
+
+// If no worker can be loaded, the page does the work itself.
+fn check_batch(batch: [Entry]) {
+  judged = (await worker.run(() => judge_all(batch))) else judge_all(batch)
+  for verdict in judged {
+    @verdicts[(verdict.entry.level, verdict.entry.serial)] = verdict
   }
 }
 
