@@ -170,14 +170,23 @@ pub helper played_machines() {
   task check_games {
     restart on @entries
 
-    unchecked = @entries.filter(entry => entry.verdict_in(@verdicts) is none)
-    _ = await all_of(unchecked.chunks(batch_size).list(), batch => await check_batch(batch))
+    _ = await all_of(unchecked(@entries).chunks(batch_size).list(), batch => {
+      if await worker.run(() => judge_all(batch)) is some(judged) { keep(judged) }
+    })
+
+    // Any are left only if no worker could be loaded. The page takes input between them.
+    for entry in unchecked(@entries) {
+      await sleep(1ms)
+      keep(judge_all([entry]))
+    }
   }
 }
 
-// If no worker can be loaded, the page does the work itself.
-fn check_batch(batch: [Entry]) {
-  judged = (await worker.run(() => judge_all(batch))) else judge_all(batch)
+fn unchecked(entries: [Entry]) -> List<Entry> {
+  entries.filter(entry => entry.verdict_in(@verdicts) is none)
+}
+
+fn keep(judged: [Verdict]) {
   for verdict in judged {
     @verdicts[(verdict.entry.level, verdict.entry.serial)] = verdict
   }
