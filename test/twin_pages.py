@@ -20,7 +20,7 @@ import threading
 import time
 
 GUESS = "Guess this recipe"
-DIALOGS = ["How to play", "Close", "Give up", "Keep trying"]
+DIALOGS = ["How to play", "Close", "My machines", "Close", "Give up", "Keep trying"]
 
 # A move is a number to feed, or a button's label. The answers were matched by a separate program.
 TWINS = [
@@ -109,7 +109,7 @@ class Tab:
         """The whole page, but for random ids, the machine's number and its neighbors' in links."""
         page = re.sub(UUID, "UUID", self.evaluate(READ_PAGE)["value"] or "")
         for offset in (-1, 0, 1):
-            page = re.sub(rf"(>No\. |&amp;no=){self.serial + offset}\b", rf"\1N{offset:+}", page)
+            page = re.sub(rf"(No\. |&amp;no=){self.serial + offset}\b", rf"\1N{offset:+}", page)
         return page
 
 
@@ -119,7 +119,8 @@ def drawn_after(tabs, before, are_alike):
     while time.monotonic() < deadline:
         time.sleep(0.1)
         previous, pages = pages, [tab.read() for tab in tabs]
-        if pages == previous and before not in pages and (pages[0] == pages[1]) == are_alike:
+        is_still = pages == previous and not any("Checking" in page for page in pages)
+        if is_still and before not in pages and (pages[0] == pages[1]) == are_alike:
             return pages[0]
 
     one, other = (page.replace("><", ">\n<").splitlines() for page in pages)

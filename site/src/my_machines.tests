@@ -1,36 +1,11 @@
-import test_tabs { BrowserTab, becomes_true, css, open_tab, wait }
-import ./player { feed, games_key, open_saved, pick, solve_warm_up }
+import test_tabs { BrowserTab, css, open_tab, wait }
+import ./player {
+  feed, games_key, listed, open_list, open_saved, pick, solve_warm_up, wait_for_list,
+}
 
 with test_tabs
 
 const guess = "Guess this recipe"
-
-fn wait_for_list(tab: BrowserTab) {
-  expect becomes_true(10s, () => not tab.has_text(css("dialog"), "Checking"))
-}
-
-fn open_list(tab: BrowserTab) {
-  tab.click("My machines")
-  wait_for_list(tab)
-}
-
-// The totals and then each line, with its stars as a screen reader hears them.
-fn listed(tab: BrowserTab) -> List<Text> {
-  var found = tab.texts(css(".totals"))
-  for i, name in tab.texts(css(".row-link")) {
-    row = ".lines tbody tr:nth-child({i + 1} of :has(.row-link))"
-    cells = tab.texts(css("{row} td"))
-    stars = if tab.count(css("{row} .stars")) == 0 {
-      cells[2]
-    } else {
-      tab.name_of(css("{row} .stars"))
-    }
-
-    found.push("{name} | {cells[1]} | {stars} | {cells[3]}")
-  }
-
-  found
-}
 
 fn says_nothing_played(tab: BrowserTab) -> Bool {
   tab.has_text(css("dialog"), "Nothing has been played") and listed(tab) == []
@@ -142,6 +117,30 @@ test "an open list gains another tab's win, and fits a phone" {
   expect not tab.overflows_horizontally(css("html, dialog, .lines"))
   box = tab.bounding_box(css("dialog"))
   expect 0.0 <= box.x and box.x + box.width <= 390.0
+}
+
+test "a line agrees with its machine's page about a saved game that isn't all true" {
+  game = each(
+    `{"fed":[1234],"peeked":[1234],"answer":["rotate"]}`,
+    `{"fed":[1],"misses":[["take_reverse","rotate"],["rotate"]]}`,
+    `{"fed":[1],"looked":[{"number":2,"place":1}],"answer":["take_reverse","rotate"]}`,
+  )
+
+  tab = open_saved("/?level=gentle&no=1", "\{\"gentle-1\":\{\"game\":{game}}}")
+  (spent, is_solved) = (tab.texts(css(".spent"))[0], tab.is_visible("You worked it out"))
+  stars = if is_solved { tab.name_of(css(".stars")) } else { "Unsolved" }
+  open_list(tab)
+  expect listed(tab)[1].starts_with("Gentle No. 1 | {spent} | {stars} | ")
+  expect tab.has_text(css("dialog"), "3,290") == is_solved
+}
+
+test "an open list loses a line that's no longer saved, or whose only move was a false win" {
+  tab = open_saved("/", many_wins(1))
+  open_list(tab)
+  expect listed(tab).size == 2
+  tab.store(:local, games_key, each(`{}`, `{"gentle-1":{"game":{"answer":["rotate"]}}}`))
+  wait_for_list(tab)
+  expect says_nothing_played(tab)
 }
 
 // Gentle machines repeat every 25, so these all have the secret of No. 1.

@@ -1,5 +1,5 @@
 // What a player does, for the page tests to share.
-import test_tabs { BrowserTab, open_blank_tab }
+import test_tabs { BrowserTab, becomes_true, css, open_blank_tab }
 
 pub const games_key = "where-the-digits-settle/progress"
 
@@ -25,4 +25,31 @@ pub fn pick(tab: BrowserTab, steps: [Str]) {
 pub fn solve_warm_up(tab: BrowserTab) {
   pick(tab, ["Sort down", "Subtract reverse"])
   tab.click("Guess this recipe")
+}
+
+pub fn wait_for_list(tab: BrowserTab) {
+  expect becomes_true(10s, () => not tab.has_text(css("dialog"), "Checking"))
+}
+
+pub fn open_list(tab: BrowserTab) {
+  tab.click("My machines")
+  wait_for_list(tab)
+}
+
+// The totals of My machines and then each line, with its stars as a screen reader hears them.
+pub fn listed(tab: BrowserTab) -> List<Text> {
+  var found = tab.texts(css(".totals"))
+  for i, name in tab.texts(css(".row-link")) {
+    row = ".lines tbody tr:nth-child({i + 1} of :has(.row-link))"
+    cells = tab.texts(css("{row} td"))
+    stars = if tab.count(css("{row} .stars")) == 0 {
+      cells[2]
+    } else {
+      tab.name_of(css("{row} .stars"))
+    }
+
+    found.push("{name} | {cells[1]} | {stars} | {cells[3]}")
+  }
+
+  found
 }

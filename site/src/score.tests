@@ -1,8 +1,8 @@
-// Whole games in two tabs, beside a plain model of the rules. The machine is Gentle No. 2, which
-// sorts up and subtracts the reverse, and whose par is 15.
+// Whole games in two tabs, beside a plain model of the rules, while a third has My machines open.
+// The machine is Gentle No. 2, which sorts up and subtracts the reverse, and whose par is 15.
 import random
 import test_tabs { BrowserTab, css, open_tab }
-import ./player { feed, pick }
+import ./player { feed, listed, open_list, pick, wait_for_list }
 
 with test_tabs
 
@@ -26,6 +26,7 @@ table Attempt    | tiles: Str                             | effect: Str {
 }
 
 const secret = "Sort up,Subtract reverse"
+const main_loop = "1738 → 2647 → 4825 → 3916, where 6,004 settle"
 
 type Move =
   | feed(Sample)
@@ -101,9 +102,29 @@ fn make_move(tab: BrowserTab, edit model: Model, move: Move) {
   }
 }
 
+fn Model.score(self) -> (Int, Int) {
+  spent = @fed.size + 10 * @peeked.size + 20 * @looked.size + 5 * @wrong.size
+  stars = if @has_given_up { 0 } else if spent > 30 { 1 } else if spent > 15 { 2 } else { 3 }
+  (spent, stars)
+}
+
+fn Model.list(self) -> List<Text> {
+  (spent, stars) = @score()
+  line = "Gentle No. 2 | {spent} spent"
+  if @is_solved {
+    return [
+      "1 solved · {stars.with_noun("star", "stars")}",
+      "{line} | {stars} of 3 stars | {main_loop}",
+    ]
+  }
+
+  if spent == 0 and not @has_given_up { return [] }
+  shown = if @has_given_up { main_loop } else { "Sealed until it's solved or given up" }
+  ["0 solved · 0 stars", "{line} | Unsolved | {shown}"]
+}
+
 fn compare(tab: BrowserTab, model: Model) {
-  spent = model.fed.size + 10 * model.peeked.size + 20 * model.looked.size + 5 * model.wrong.size
-  stars = if model.has_given_up { 0 } else if spent > 30 { 1 } else if spent > 15 { 2 } else { 3 }
+  (spent, stars) = model.score()
   expect tab.texts(css(".spent")) == ["{spent} spent"] and tab.count(css(".earned")) == stars
   expect tab.attribute(css(".stars"), "aria-label") == "{stars} of 3 stars"
   expect tab.count(css(".basins")) == (if model.is_solved { 1 } else { 0 })
@@ -128,11 +149,15 @@ fn compare(tab: BrowserTab, model: Model) {
 
 fn play_through(moves: [Move]) {
   tabs = [open_tab("/?level=gentle&no=2"), open_tab("/?level=gentle&no=2")]
+  onlooker = open_tab("/")
+  open_list(onlooker)
   var model = Model {}, current = 0
   for move in moves {
     if move == :change_tabs { current = 1 - current }
     make_move(tabs[current], edit model, move)
     for tab in tabs { compare(tab, model) }
+    wait_for_list(onlooker)
+    expect listed(onlooker) == model.list()
     if model.is_solved { return }
   }
 }
