@@ -79,11 +79,12 @@ pub fn Atlas.letter_near(self, point: Point, reach: F64) -> Size? {
 // The center of a number's label, which is the nearest place round its dot that has room.
 pub fn Atlas.label_place(self, number: Number) -> Point {
   dot = @sites[number].point
+  x = dot.x.clamp(label_width / 2.0, width - label_width / 2.0)
   var gap = label_gap
   while gap < width {
     (across, down) = (gap + label_width / 2.0, gap + label_height / 2.0)
     for (dx, dy) in [(0.0, -down), (0.0, down), (across, 0.0), (-across, 0.0)] {
-      place = Point { x: dot.x + dx, y: dot.y + dy }
+      place = Point { x: x + dx, y: dot.y + dy }
       if @has_room_for_label(place) { return place }
     }
 

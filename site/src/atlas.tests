@@ -39,3 +39,9 @@ test "every number's label is in the frame, near its dot and clear of each loop'
     }
   }
 }
+
+test "a dot at the frame's side still has its label over it" {
+  var atlas = chart(survey(kaprekar))
+  atlas.sites[1].point = Point { x: 10.0, y: 100.0 }
+  expect atlas.label_place(1) == Point { x: 26.0, y: 79.0 }
+}
