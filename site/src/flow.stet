@@ -52,8 +52,20 @@ pub fn Flow.basin_size(self, home: Size) -> Int { @courses.count(course => cours
 // A loop, and how many of the ten thousand numbers settle there.
 pub data Basin { cycle: List<Number>, size: Int }
 
+pub spec fn count_settling(recipe: [Step], cycle: List<Number>) -> Int {
+  range_list(0, 10_000).count(number => fate_of(recipe, number).cycle == cycle)
+}
+
 // The loop where the most numbers settle. In a tie, it's the one with the smallest number.
 pub fn main_basin(recipe: [Step]) -> Basin {
+  claim any number in 0..10_000 { fate_of(recipe, number).cycle == result.cycle }
+  claim result.size == count_settling(recipe, result.cycle)
+  claim every number in 0..10_000 {
+    other = fate_of(recipe, number).cycle
+    size = count_settling(recipe, other)
+    size < result.size or (size == result.size and result.cycle[0] <= other[0])
+  }
+
   flow = survey(recipe)
   var best = Basin { cycle: flow.cycles[0], size: flow.basin_size(0) }
   for home, cycle in flow.cycles {

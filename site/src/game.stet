@@ -105,7 +105,11 @@ pub fn Game.checked(self, machine: Machine) -> Game {
 pub fn Game.is_solved(self) -> Bool { @answer is not none }
 
 // Whether the player has spent a coin, guessed or given up.
-pub fn Game.is_played(self) -> Bool { @spent() > 0 or @is_solved() or @has_given_up }
+pub fn Game.is_played(self) -> Bool {
+  claim result == not identical(self, Game {})
+
+  @spent() > 0 or @is_solved() or @has_given_up
+}
 
 // A look uses a peek too.
 pub fn Game.peeks_left(self) -> Int {

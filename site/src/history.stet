@@ -1,7 +1,7 @@
 // The list of the machines that have been played, as it follows from the saved games.
 import fields
 import ./flow { Basin, main_basin }
-import ./game { Game }
+import ./game { Game, agree }
 import ./machine { Level, Machine, Serial }
 import ./replaced { was_replaced }
 
@@ -18,11 +18,31 @@ pub fn saved_name(level: Level, serial: Serial) -> Text {
 // A game as it was saved, so it has yet to be checked against its machine.
 pub data Entry { level: Level, serial: Serial, game: Game }
 
+spec fn is_listed(games: Map<Text, Game>, entry: Entry) -> Bool {
+  (entry.level != :warm_up or entry.serial == 1)
+    and games.get(saved_name(entry.level, entry.serial)) == entry.game
+    and entry.game.is_played()
+}
+
+// By level, and then by number.
+spec fn rank(entry: Entry) -> Int { 10_000 * Int(entry.level) + entry.serial }
+
 // Each machine is looked up as its own page does it, so a name that no page would read is left out.
 pub fn entries_in(games: Map<Text, Game>) -> List<Entry> {
+  claim every entry: Entry { result.has(entry) == is_listed(games, entry) }
+  claim every i in 1..result.size { rank(result[i - 1]) < rank(result[i]) }
+
   var entries = List<Entry>()
-  for level in Level.all {
+  for done, level in Level.all {
+    invariant every entry: Entry {
+      entries.has(entry) == (is_listed(games, entry) and Int(entry.level) < done)
+    }
+
     for serial in 1..=(if level == :warm_up { 1 } else { 9999 }) {
+      invariant every entry: Entry {
+        entries.has(entry) == (is_listed(games, entry) and rank(entry) < 10_000 * done + serial)
+      }
+
       if games.get(saved_name(level, serial)) is some(game) and game.is_played() {
         entries.push(Entry { level, serial, game })
       }
@@ -37,9 +57,24 @@ pub data Standing { spent: Int, stars: Int?, main_loop: Basin? }
 pub Standing is fields.Fields
 
 // An entry that's been checked. It has no standing if that left nothing played.
-pub data Verdict { entry: Entry, standing: Standing? }
+pub type Verdict { pub readonly entry: Entry, pub readonly standing: Standing? }
 
 pub fn Entry.judge(self, machine: Machine) -> Verdict {
+  // This is the game that the machine's own page shows.
+  spec shown = @game.checked(machine)
+  claim result.entry == self and (result.standing is not none) == shown.is_played()
+  claim if result.standing is some(standing) {
+    standing.spent == shown.spent()
+      and (standing.stars is not none) == shown.is_solved()
+      and (if standing.stars is some(stars) { stars == shown.stars(@level.par) })
+      and (if shown.revealed(machine) is some(secret) { standing.main_loop == main_basin(secret) })
+  }
+
+  // No line gives a free clue, even for a win that was saved falsely.
+  claim if result.standing is some(standing) and standing.main_loop is not none {
+    @game.has_given_up or (@game.answer is some(answer) and agree(answer, machine.secret()))
+  }
+
   game = @game.checked(machine)
   if not game.is_played() { return Verdict { entry: self, standing: none } }
   standing = Standing {
@@ -69,6 +104,14 @@ pub fn lines_of(entries: [Entry], verdicts: Verdicts) -> List<Line> {
 }
 
 fn Entry.line(self, verdicts: Verdicts) -> Line? {
+  claim if result is some(line) { line.level == @level and line.serial == @serial }
+  claim if verdicts.get((@level, @serial)) is some(verdict) and verdict.entry == self {
+    (result is none) == (verdict.standing is none)
+      and (if result is some(line) { line.standing == verdict.standing })
+  } else {
+    result is some(line) and line.standing is none
+  }
+
   verdict = @verdict_in(verdicts)
     else return Line { level: @level, serial: @serial, standing: none }
   Line { level: @level, serial: @serial, standing: try verdict.standing }
@@ -78,6 +121,12 @@ pub data Totals { solved: Int = 0, stars: Int = 0 }
 
 // There are none until every line has been checked, since they could be too low.
 pub fn totals_of(lines: [Line]) -> Totals? {
+  claim (result is none) == any line in lines { line.standing is none }
+  claim if result is some(totals) {
+    totals.solved == lines.count(line => line.standing?.stars is not none)
+      and totals.stars == lines.sum(line => line.standing?.stars else 0)
+  }
+
   var totals = Totals {}
   for line in lines {
     standing = try line.standing
