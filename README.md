@@ -86,6 +86,12 @@ Proved, for every input:
   machine is only tested.
 - **Checking a saved game drops a false win, a miss that's really right, or a look that couldn't have
   been bought,** and keeps all the rest. That the page checks each game that it loads is only tested.
+- **My machines takes every played game that's saved under a machine's name, and no other,** by level
+  and then by number. A line's coins, stars and being solved are those of the checked game, and figures
+  that were worked out before the game last changed are never used. The totals are exact. That the list
+  and a machine's own page pass these rules the same game and machine is only tested.
+- **A main loop is where the most numbers settle,** or the one with the smallest number in a tie, and
+  its count is exact. A line has one just when its machine was given up or really won.
 
 The compiler also keeps the secret from the views. By the limits in package.stet, only game.stet can
 read a machine's secret, and only session.stet can invent a machine. By a claim in app.stet, just six
@@ -105,7 +111,10 @@ Only tested:
   loop's letter on the map shows its numbers to a mouse, a finger or the keys.
 - That until a machine is solved or given up, the page shows nothing of its secret beyond what the
   player has been told. test/twin_pages.py plays three pairs of machines that answer its moves alike,
-  through clues, a peek, a look, a wrong guess and the dialogs, and compares every word and attribute.
+  through clues, a peek, a look, a wrong guess, My machines and the other dialogs, and compares every
+  word and attribute.
+- That opening My machines saves nothing, and that an open list follows other tabs and fits a phone.
+  It stays open in a third tab through the games that are played beside the model.
 - That a link keeps its machine. site/src/golden/machines.txt has 99 secrets with their spare tiles,
   from all four levels, and slow/every_machine.stet has checksums of all the numbered ones.
 - That the spare tiles are a fair draw, which is tried on 3,000 gentle machines.
@@ -115,7 +124,8 @@ Only tested:
 - Saving, and that neither a damaged game nor another page on the same site loses the others.
 - That a replaced machine's old game starts afresh, and the line that says so.
 - The line about a game that can't be read, which is tried on five kinds of damage.
-- The map's layout: discs don't overlap, no control covers them, and each turn takes a number inward.
+- The map's layout: discs don't overlap, no control covers them, each turn takes a number inward, and
+  a followed number's label is in the frame and clear of every loop's middle.
 
 ## Choices that the brief left open
 
@@ -144,6 +154,10 @@ Only tested:
   loop, and is Unsolved until it's guessed.
 - The list goes by each game as its own page would show it. So it leaves out one that starts afresh,
   and one whose only move was a false win.
+- For that, each game is checked against its machine, in workers and only while the list is open. A
+  line says Checking until its turn comes, and the totals wait for them all. That's about a second for
+  each hundred games on four cores, and until a reload, only a game that changes is checked again. If
+  no worker can be loaded, the page does the checking itself, which has been tried only by hand.
 - On the map, a followed number's label moves round its dot to keep clear of a loop's middle, so that
   both can be read.
 - The solved screen doesn't show the notebook, though it stays saved, and a solved machine can't be
@@ -187,12 +201,12 @@ site/src/proofs.
 
 | Part | Files |
 |-|-|
-| The rules, with the claims | digits, steps, recipe, fate, flow, machine, pairs, replaced, clue, look, game, miss |
+| The rules, with the claims | digits, steps, recipe, fate, flow, machine, pairs, replaced, clue, look, game, miss, history |
 | The map's geometry | geometry, packing, atlas, strokes, tide |
 | The state | address, session, damage |
 | Working a machine out | workshop, cabinet, gears, loops, notebook, bench, looking, known, guessing |
 | The solved machine | solved, map, tracing, playback |
-| The frame | app, masthead, score, help |
+| The frame | app, masthead, score, help, my_machines |
 
 The page uses Stet's look, icons, dialog, tooltips, floating, data_table, sortable and zoomable. It
 leaves out widgets/tabs, since the levels are links to addresses, and widgets/toasts, since the report
