@@ -41,55 +41,60 @@ with the smallest number. Opening the list costs nothing, and changes no game.
 
 ## The rules, and how they're kept
 
+A *turn* is one pass through a recipe. A *clue* is what the notebook says of a number that was fed: its
+loop, how many turns it took to get there, and its first turn if that was peeked at.
+
+The proofs are about the rules themselves. It's only tested that the page checks each game that it
+loads, hands each rule the right game and machine, and draws what the rule answers.
+
 Proved, for every input:
 
-- **Every value has four digits, and each step does what its words say.** Each of the sixteen gives a
-  number from 0000 to 9999, which is written with its leading zeros, and wrapping keeps a sum's last
-  four digits. The words were put into a claim by hand, and a test notices if they change.
+- **Every value has four digits, and each step does what its words say.** Each of the sixteen steps
+  gives a number from 0000 to 9999, which is written with its leading zeros, and wrapping keeps a sum's
+  last four digits. The words were put into a claim by hand, and a test notices if they change.
 - **A clue is true.** Its loop is a real loop of the secret, and the number is in it after that many
   turns and no sooner. The same holds for all ten thousand numbers in the data behind the map, which
   lists each loop once. Following a number to its loop always ends.
-- **A clue holds no more than it should.** Its loop is written once round from the smallest number,
-  wherever it was entered, and it has the first turn only if that was peeked at. A first turn that's
-  read off a loop is the true one.
+- **A clue holds no more than it should.** Its loop always starts from the smallest number, so it
+  doesn't show where it was entered. It has the first turn only if that was peeked at. A first turn that
+  the notebook works out from the loop is the true one.
 - **A recipe fits a clue** exactly when a machine with that recipe could have given it.
-- **A look is true, and holds nothing but its number, its place and the one value.** A game gives out
-  just the looks that it paid for, in the order bought. Compared with a look, a recipe is too short
-  just when it has no step at that place, and otherwise its own value there decides.
-- **The known turns are true, and all there.** They're those of the found loops and the notebook's
-  first turns, once each and in rising order. A recipe's marks and its count are exact.
+- **A look is true, and gives only the one value.** A game shows just the looks that were paid for, in
+  the order bought. Your recipe is compared with a look by its own value after that many steps, and is
+  called too short only if it has fewer.
+- **The bench's known turns are true, and all there.** They come from the loops that you've found and
+  the notebook's first turns, and are listed once each, in rising order. Which of them your recipe gets
+  right, and how many, is exact.
 - **A recipe that would win is never marked wrong,** whatever has been looked at. It fits every clue,
-  gets every known turn right, and is neither ruled out nor discarded. That the page doesn't draw a
-  different route as a mistake is only tested.
+  gets every known turn right, and is neither ruled out nor discarded.
 - **A game never has more than three peeks and looks in all.** Until it's solved, a peek can be spent
   on just those numbers that were fed and whose own clue doesn't show their first turn. Until it's
   solved or given up, a look can be bought at just those that were fed or are in a found loop, after
   any step but the last.
 - **A look costs 20 coins, a peek 10, a new number 1, and a wrong guess 5.** A number that was fed
   before, a look that was bought before, or a guess that does the same as an earlier wrong one, costs
-  nothing. There are three stars within par, two within twice par and one beyond that, but none after
-  giving up.
+  nothing. Spending no more than the level's par earns three stars, up to twice par earns two, and more
+  earns one. Giving up earns none.
 - **A guess wins exactly when one turn of it agrees with the secret on all 10,000 numbers,** however
   it's written.
-- **The report is about the latest wrong guess, and is true.** Its count is exact, and the number
-  that it names is one that the guess gets wrong. It says that only a peek can show the difference
-  just when all 10,000 numbers settle alike, and otherwise its number settles differently.
+- **What you're told about your latest wrong guess is true.** The count of numbers that it gets right
+  is exact, and the number that you're given is one that it gets wrong. Feeding that number shows the
+  difference, unless all 10,000 numbers settle alike. Only then are you told that it takes a peek.
 - **No machine hides a recipe that sends everything to one place immediately,** and every secret can
   be built from the steps on offer. Each recipe is checked for this as its machine is made. A secret
-  has as many steps as its level says, and the tray is always in the same order, whatever the secret.
+  has as many steps as its level says, and the tiles are always in the same order, whatever the secret.
 - **Tricky and Fiendish machines make good puzzles.** Every step matters: leaving out one or more,
   with the rest in order, changes the turn of some number. There are at most eight loops of at most
   nine numbers, the slowest number takes from 3 to 40 turns, and at least 1,000 numbers don't end at
   0000.
-- **Asking a game to reveal its secret** works only once it's solved or given up, and what it gives
-  is the secret. The page gives up only after a yes in a dialog, and that the yes was about this
-  machine is only tested.
-- **Checking a saved game drops a false win, a miss that's really right, or a look that couldn't have
-  been bought,** and keeps all the rest. That the page checks each game that it loads is only tested.
-- **My machines takes every played game that's saved under a machine's name, and no other,** by level
-  and then by number. A line's coins, stars and being solved are those of the checked game, and figures
-  that were worked out before the game last changed are never used. The totals are exact. That the list
-  and a machine's own page pass these rules the same game and machine is only tested.
+- **A game reveals its secret only once it's solved or given up,** and what it reveals is the real one.
+  The page gives up only after a yes in a dialog. That the yes was about this machine is only tested.
+- **Checking a saved game drops three things, and keeps all the rest:** a win whose recipe is wrong (a
+  false win), a wrong guess that's really right, and a look that couldn't have been bought.
+- **My machines finds every machine that has a played game saved, and no other,** by level and then by
+  number. A line's coins, stars and whether it's solved come from that game once it's been checked, and
+  never from an older state of it. The totals add the lines up exactly. Two parts are only tested: which
+  saved game belongs to which machine, and that the lines are put together in that order with none lost.
 - **A main loop is where the most numbers settle,** or the one with the smallest number in a tie, and
   its count is exact. A line has one just when its machine was given up or really won.
 
@@ -98,9 +103,8 @@ read a machine's secret, and only session.stet can invent a machine. By a claim 
 of game.stet's functions read it, and their claims say what they give out. That doesn't stop new code
 in machine.stet, or code that asks a made-up game, so the pages themselves are compared too (below).
 
-Apart from giving up, the proofs stop at the files that have the rules, and say nothing of what's
-passed to those or drawn from their answers. They're about calls that return, so they don't show that
-inventing a machine ends. slow/every_machine.stet tries that for every serial number.
+It isn't proved that inventing a machine always ends. slow/every_machine.stet tries that for every
+serial number.
 
 Only tested:
 
