@@ -1,5 +1,48 @@
 # Reviews
 
+## 2027-01-09, of b9c2588
+
+**One bug, in the layout.** No wrong answer or lost game was found.
+
+### The bug
+
+**My machines doesn't fit a phone that's held sideways.**
+
+- **Input:** with nothing saved, in a touch window of 802 by 293, which is about what a phone on its
+  side has left under the browser's bars. Win Gentle No. 1 with Subtract reverse, Rotate. Go to Next
+  machine, feed 1234, and open My machines.
+- **Right answer:** a line can be read whole, with its machine, coins, stars and main loop. The ticket
+  and README.md both say that the list fits a phone. How to play is 253 pixels high in that window.
+- **What it did:** the lines show through a slit 25 pixels high, under headings that stay put, and
+  Gentle No. 1's line needs 54. Its name, coins and stars are cut through the middle, and its loop
+  stops at "3636 →". A finger can scroll the slit and choose a line, but the whole of that line never
+  shows. The dialog itself doesn't scroll, and leaves a third of the window's height unused.
+- **Other sizes:** at 740 by 280, 56 pixels of a 98-pixel line show. At 480 by 235, which is a full HD
+  window zoomed to 400%, the dialog says "1 solved · 3 stars" over an 11-pixel strip with no line to
+  read. At 320 by 180 the list has no height at all. A line does fit at 750 by 342 and at 863 by 360.
+
+### What was tried
+
+This review went where the one below didn't, with the built site in Chromium.
+
+- The map of each of the 7,133 different Gentle, Tricky and Fiendish secrets was laid out natively. No
+  dot is out of the frame, no discs overlap, every turn goes inward, and every number's label has a
+  place near its dot. Saved as wins, all 7,133 count as solved in the browser, after 48 s of checking.
+- Pointing and tapping on four maps at zooms from 1 to 12, against the nearest dot that's drawn. The
+  way home and each stop of the slider were compared with a separate model. Also dragging the map,
+  tapping its letters on a phone, pausing the flow, and leaving while it plays.
+- Sorting and paging the notebook, then feeding and peeking. Known turns growing past 150, read to the
+  end beside the model. Tab through 200 lines of My machines.
+- Moving a step by the keys, and Escape, Remove, Clear or another machine while it's held.
+- About 290 double clicks and double taps on tiles, Remove, Clear, numbers, looks, a report's Feed and
+  the dialogs' buttons, in random games. No second press spent a coin.
+- Storage blocked, a frozen tab and one brought back by Back after another had played, and games under
+  the earlier name `progress` with two tabs open.
+- A recipe with a loop of 7,236 numbers against 500 clues, where a tile takes 0.4 s. Short windows, and
+  a large default font.
+
+The four questions below are still open, and this review adds none.
+
 ## 2027-01-09, of d1709fb
 
 **No bug found.**
