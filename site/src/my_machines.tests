@@ -2,6 +2,7 @@ import test_tabs { BrowserTab, css, open_tab, wait }
 import ./player {
   feed, games_key, listed, open_list, open_saved, pick, solve_warm_up, wait_for_list,
 }
+import ./screens { Screen, is_within }
 
 with test_tabs
 
@@ -179,4 +180,80 @@ test "games are checked only while the list is open, and only once" {
   expect tab.texts(css("dialog .spent")) == ["1 spent", "1 spent"]
   wait_for_list(tab)
   expect tab.texts(css("dialog .spent")) == ["2 spent", "1 spent", "1 spent"]
+}
+
+// Turns the wheel until the target is in the middle of the window, or as near as it will go.
+fn scroll_to(tab: BrowserTab, screen: Screen, target: Str) {
+  for _ in 0..2 {
+    box = tab.bounding_box(target)
+    tab.scroll_by(css("dialog"), 0.0, box.y + (box.height - F64(screen.height)) / 2.0)
+  }
+}
+
+fn can_show(tab: BrowserTab, screen: Screen, target: Str) -> Bool {
+  scroll_to(tab, screen, target)
+  box = tab.bounding_box(target)
+  is_within(box, screen.box()) and is_within(box, tab.bounding_box(css("dialog")))
+}
+
+// A part of the list can also be cut off by the list's own edge, or be under its headings.
+fn can_show_in_list(tab: BrowserTab, screen: Screen, target: Str) -> Bool {
+  if not can_show(tab, screen, target) { return false }
+  (box, headings) = (tab.bounding_box(target), css(".lines th"))
+  is_covered = tab.is_visible(headings)
+    and tab.bounding_boxes(headings).any(heading => heading.y + heading.height > box.y + 0.5)
+  is_within(box, tab.bounding_box(css(".lines"))) and not is_covered
+}
+
+fn line_of(name: Str) -> Text { css(".lines tbody tr", showing: name) }
+
+test "a phone held sideways shows each line whole" {
+  set_time_limit(120s)
+  (width, height) = each((802, 293), (740, 280), (568, 260))
+  screen = Screen { width, height }
+  tab = screen.open("/?level=gentle&no=1")
+  pick(tab, ["Subtract reverse", "Rotate", guess, "Next machine"])
+  feed(tab, "1234")
+  open_list(tab)
+  expect listed(tab)[1..] == [
+    "Gentle No. 1 | 0 spent | 3 of 3 stars | 0928 → 6382 → 5463 → 8181 → 3636 → 2737 → 3655, where 3,290 settle",
+    "Gentle No. 2 | 1 spent | Unsolved | Sealed until it's solved or given up",
+  ]
+  expect can_show_in_list(tab, screen, line_of("Gentle No. 1"))
+  expect can_show_in_list(tab, screen, line_of("Gentle No. 2"))
+}
+
+test "a window zoomed to 400% shows a line whole, and a smaller one shows each part" {
+  set_time_limit(120s)
+  zoomed = Screen { width: 480, height: 235, is_touch: false }
+  tab = zoomed.open("/?level=tricky&no=59")
+  pick(tab, ["Digit gaps", "Double", "Subtract reverse", guess])
+  open_list(tab)
+  expect listed(tab) == [
+    "1 solved · 3 stars",
+    "Tricky No. 59 | 0 spent | 3 of 3 stars | 0090 → 1089 → 7273 → 2287 → 0909 → 0999 → 9910 → 3277 → 5005, where 8,374 settle",
+  ]
+  expect can_show_in_list(tab, zoomed, line_of("Tricky No. 59"))
+
+  least = Screen { ..zoomed, width: 320, height: 180 }
+  tab.resize(least.width, least.height)
+  for part in [".row-link", ".lines .spent", ".lines .stars", ".lines .cycle", ".settled"] {
+    expect can_show_in_list(tab, least, css(part))
+  }
+
+  expect can_show(tab, least, css(".totals")) and can_show(tab, least, "Close")
+}
+
+test "a phone held sideways scrolls to the last of 200 lines, which opens its machine" {
+  set_time_limit(120s)
+  fed = `{"game":{"fed":[1234]}}`
+  games = List.filled_by(200, i => "\"gentle-{i + 1}\":{fed}")
+  screen = Screen { width: 802, height: 293 }
+  tab = screen.open("/", saved: "\{{games.join(",")}}")
+  open_list(tab)
+  for _ in 0..3 { tab.scroll_by(css("dialog"), 0.0, 100_000.0) }
+  expect can_show_in_list(tab, screen, line_of("Gentle No. 200"))
+
+  tab.tap("Gentle No. 200")
+  expect tab.count(css("dialog")) == 0 and tab.address() == "/?level=gentle&no=200"
 }
