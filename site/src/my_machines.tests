@@ -186,7 +186,7 @@ test "games are checked only while the list is open, and only once" {
 fn scroll_to(tab: BrowserTab, screen: Screen, target: Str) {
   for _ in 0..2 {
     box = tab.bounding_box(target)
-    tab.scroll_by(css("dialog"), 0.0, box.y + (box.height - F64(screen.height)) / 2.0)
+    tab.scroll_by(css(".lines"), 0.0, box.y + (box.height - F64(screen.height)) / 2.0)
   }
 }
 
@@ -256,4 +256,32 @@ test "a phone held sideways scrolls to the last of 200 lines, which opens its ma
 
   tab.tap("Gentle No. 200")
   expect tab.count(css("dialog")) == 0 and tab.address() == "/?level=gentle&no=200"
+}
+
+test "the longest line can be read in a window of any shape, and whole from 480 by 235 upward" {
+  set_time_limit(120s)
+  (width, is_touch) = each((320, true), (480, false), (740, true), (780, false), (1280, false))
+
+  // This machine's main loop has nine numbers, which is the most that any has.
+  fed = List.filled_by(100, number => "{number}").join(",")
+  game = "\{\"fed\":[{fed}],\"has_given_up\":true}"
+  saved = "\{\"fiendish-9989\":\{\"game\":{game}},{many_wins(6)[1..]}"
+  tab = Screen { width, height: 800, is_touch }.open("/", saved: saved)
+  open_list(tab)
+  row = ".lines tbody tr:has([href$='9989'])"
+  expect tab.texts(css("{row} .cycle"))[0].split_text("→").list().size == 9
+
+  for height in [180, 235, 300, 400, 480, 481] {
+    screen = Screen { width, height, is_touch }
+    tab.resize(width, height)
+    parts: List<Str> = if width >= 480 and height >= 235 {
+      [""]
+    } else {
+      [".row-link", ".spent", "[data-label=Stars]", ".cycle", ".settled"]
+    }
+
+    for part in parts { expect can_show_in_list(tab, screen, css("{row} {part}")) }
+    expect not tab.overflows_horizontally(css("html, dialog, .lines, .lines td"))
+    expect can_show(tab, screen, css(".totals")) and can_show(tab, screen, "Close")
+  }
 }
