@@ -37,7 +37,8 @@ Games are saved in the browser. The address names the machine, so a link challen
 number, under the count of machines solved and their stars. A line has the coins spent and the stars,
 just as the machine's own page does, and choosing it opens that machine. Once the machine is solved or
 given up, the line also has its main loop, where the most numbers settle. In a tie, that's the loop
-with the smallest number. Opening the list costs nothing, and changes no game.
+with the smallest number. Opening the list costs nothing, and changes no game. In a short window, the
+heading and the totals scroll away with the lines.
 
 ## The rules, and how they're kept
 
@@ -117,8 +118,10 @@ Only tested:
   player has been told. test/twin_pages.py plays three pairs of machines that answer its moves alike,
   through clues, a peek, a look, a wrong guess, My machines and the other dialogs, and compares every
   word and attribute.
-- That opening My machines saves nothing, and that an open list follows other tabs and fits a phone.
-  It stays open in a third tab through the games that are played beside the model.
+- That opening My machines saves nothing, and that an open list follows other tabs. It stays open in a
+  third tab through the games that are played beside the model.
+- That any line of My machines can be brought wholly into view in a window of at least 480 by 235, and
+  each part of it down to 320 by 180, with nothing to scroll sideways.
 - That a link keeps its machine. site/src/golden/machines.txt has 99 secrets with their spare tiles,
   from all four levels, and slow/every_machine.stet has checksums of all the numbered ones.
 - That the spare tiles are a fair draw, which is tried on 3,000 gentle machines.

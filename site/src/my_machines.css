@@ -14,5 +14,11 @@ header {
 /* The lines scroll under the heading and the totals. */
 .lines { max-height: calc(100dvh - 14rem) }
 
+/* A short window has no room to spare for those, so the whole dialog scrolls instead. */
+@media (max-height: 30rem) {
+  .lines { max-height: none; overflow: visible }
+  .lines :global(th) { position: static }
+}
+
 /* On a phone's card, the loop has a row to itself. */
 .lines :global(td.wrap) { grid-column: 1 / -1 }
