@@ -1,5 +1,6 @@
 import test_tabs { BrowserTab, css, open_tab }
-import ./player { feed }
+import ./player { feed, pick }
+import ./screens { Screen }
 
 with test_tabs
 
@@ -60,4 +61,17 @@ test "each page size leads to each other one, and every row stays within reach" 
       expect second >= 27 or tab.is_enabled("Next page")
     }
   }
+}
+
+test "a narrow phone shows all of each line at once, and still sorts them" {
+  set_time_limit(120s)
+  tab = Screen { width: 320, height: 700 }.open("/?level=gentle&no=8")
+  for typed in ["1234", "0907"] { feed(tab, typed) }
+  pick(tab, ["Peek at 1234", "Multiply halves", "Double"])
+  expect tab.texts(css(".entries td"))
+    == ["0907", "8", "A", "Peek", "3 turns", "1234", "5", "A", "→ 3087", "Gives 0816"]
+  expect not tab.overflows_horizontally(css("html, .entries, .entries td"))
+
+  tab.tap("Turns")
+  expect tab.texts(css(".fed")) == ["1234", "0907"] and tab.texts(css(".spent")) == ["12 spent"]
 }
