@@ -75,3 +75,27 @@ test "a narrow phone shows all of each line at once, and still sorts them" {
   tab.tap("Turns")
   expect tab.texts(css(".fed")) == ["1234", "0907"] and tab.texts(css(".spent")) == ["12 spent"]
 }
+
+test "from 320 wide upward, every kind of line shows whole, with nothing to scroll sideways" {
+  set_time_limit(120s)
+  is_touch = each(true, false)
+
+  // With no peeks left, a first turn is hidden. So many lines bring a scroll bar and the pages.
+  (peeked, offer) = each(("1234", "Peek"), ("1234,2001,2002", "hidden"))
+  fed = List.filled_by(300, i => "{2299 - i}").join(",")
+  game = "\{\"fed\":[{fed},907,1234],\"peeked\":[{peeked}]}"
+  saved = "\{\"gentle-8\":\{\"game\":{game},\"draft\":[\"multiply_halves\",\"double\"]}}"
+  tab = Screen { width: 320, height: 700, is_touch }.open("/?level=gentle&no=8", saved: saved)
+  for shown in [offer, "→ 3087", "Fits", "3 turns", "Gives 0816", "Other loop"] {
+    expect tab.texts(css(".entries td")).has(shown)
+  }
+
+  for width in List.filled_by(12, i => 320 + 8 * i) + List.filled_by(20, i => 420 + 40 * i) {
+    tab.resize(width, 700)
+    expect not tab.overflows_horizontally(css("html, .notebook, .notebook > *, .entries td"))
+    table = tab.bounding_box(css(".entries"))
+    for box in tab.bounding_boxes(css(".entries :is(button, span)")) {
+      expect table.x <= box.x and box.x + box.width <= table.x + table.width
+    }
+  }
+}
