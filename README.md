@@ -122,6 +122,7 @@ Only tested:
   third tab through the games that are played beside the model.
 - That any line of My machines can be brought wholly into view in a window of at least 480 by 235, and
   each part of it down to 320 by 180, with nothing to scroll sideways.
+- That from 320 pixels wide upward, all of a notebook's line shows at once and can still be sorted.
 - That a link keeps its machine. site/src/golden/machines.txt has 99 secrets with their spare tiles,
   from all four levels, and slow/every_machine.stet has checksums of all the numbered ones.
 - That the spare tiles are a fair draw, which is tried on 3,000 gentle machines.

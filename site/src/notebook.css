@@ -48,7 +48,26 @@
 /* All five columns have to fit a phone, or the peeks would be out of sight. */
 @container (max-width: 34rem) {
   .entries :global(:is(th, td)) { padding-inline: 0.25rem; font-size: 0.8rem }
+  .entries :global(th), .fit { line-height: 1.2; white-space: normal }
   .first-turn button :global(svg) { display: none }
   .first-turn button { color: var(--brass) }
   .fit { min-width: 0; gap: 0.1rem }
+}
+
+/* The narrowest have no room for a sort arrow beside its heading, so it goes on top. */
+@container (max-width: 22rem) {
+  .entries :global(:is(th, td)) { padding: 0.15rem; overflow: visible }
+  .entries :global(th) { vertical-align: bottom }
+  .entries :global(:is(th, td):nth-child(4)) { padding-inline-start: 0.4rem }
+  .first-turn button { margin: 0; padding-inline: 0.4rem }
+
+  .entries :global(.table-sort) {
+    flex-direction: column-reverse;
+    gap: 0;
+    align-items: end;
+    width: 100%;
+    height: auto;
+    margin: 0;
+    padding: 0;
+  }
 }
