@@ -1,5 +1,6 @@
 import test_tabs { BrowserTab, css, open_blank_tab, wait }
-import ./player { games_key }
+import ./player { games_key, pick }
+import ./screens { Screen, is_within }
 
 with test_tabs
 
@@ -87,4 +88,24 @@ test "no loop's middle covers the label of the number that's followed" {
     label = tab.bounding_box(css(".route text"))
     expect tab.bounding_boxes(css(".home")).all(middle => not middle.overlaps(label))
   }
+}
+
+// The size of the label's type in pixels. A page test can't read that, but each of the four digits
+// is at most 0.61 of it wide, in any of the page's fonts.
+fn label_type(tab: BrowserTab) -> F64 { tab.bounding_box(css(".route text")).width / 4.0 / 0.61 }
+
+fn expect_readable_label(tab: BrowserTab, number: Str) {
+  tab.type("Follow a number", number)
+  expect tab.texts(css(".route text")) == [number] and label_type(tab) >= 11.0
+  label = tab.bounding_box(css(".route text"))
+  expect is_within(label, tab.bounding_box(css(".layers")))
+  expect tab.bounding_boxes(css(".home")).all(middle => not middle.overlaps(label))
+}
+
+test "a followed number's label can be read on a phone, without zooming" {
+  set_time_limit(120s)
+  screen = each(Screen { width: 390, height: 800 }, Screen { width: 320, height: 700 })
+  tab = screen.open("/?level=fiendish&no=81")
+  pick(tab, ["Multiply halves", "Digit gaps", "Swap halves", "Add digit sum", "Guess this recipe"])
+  for number in ["0541", "4254"] { expect_readable_label(tab, number) }
 }
