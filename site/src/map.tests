@@ -1,4 +1,4 @@
-import test_tabs { BrowserTab, css, open_blank_tab, wait }
+import test_tabs { BoundingBox, BrowserTab, css, open_blank_tab, wait }
 import ./player { games_key, pick }
 import ./screens { Screen, is_within }
 
@@ -108,4 +108,28 @@ test "a followed number's label can be read on a phone, without zooming" {
   tab = screen.open("/?level=fiendish&no=81")
   pick(tab, ["Multiply halves", "Digit gaps", "Swap halves", "Add digit sum", "Guess this recipe"])
   for number in ["0541", "4254"] { expect_readable_label(tab, number) }
+}
+
+test "in any window from 320 wide, a label is readable, grows with the map, and is near its dot" {
+  set_time_limit(120s)
+  tab = Screen { width: 320, height: 700, is_touch: false }.open(
+    "/?level=fiendish&no=81",
+    saved: solved_game,
+  )
+
+  // The map is narrow again at 961, where the readings move to its side.
+  tab.resize(each(320, 480, 640, 961, 1280), 700)
+  for number in ["0541", "4254", "1163", "0000", "9999"] {
+    expect_readable_label(tab, number)
+    (label, dot) = (tab.bounding_box(css(".route text")), tab.bounding_box(css(".route .start")))
+    expect label.width >= 0.045 * tab.bounding_box(css(".layers")).width
+    near = BoundingBox {
+      x: dot.x - 25.0,
+      y: dot.y - 25.0,
+      width: 50.0 + dot.width,
+      height: 50.0 + dot.height,
+    }
+
+    expect label.overlaps(near) and not label.overlaps(dot)
+  }
 }
