@@ -14,6 +14,7 @@ The script in test/ also needs Python 3.10 or later.
     stet release        # writes the site to site/dist
 
     stet run --release slow/every_machine.stet    # invents every machine, in about five minutes
+    stet run --release slow/every_label.stet      # places every map's labels, in about three
 
 ## How to play
 
@@ -133,7 +134,7 @@ Only tested:
 - That a replaced machine's old game starts afresh, and the line that says so.
 - The line about a game that can't be read, which is tried on five kinds of damage.
 - The map's layout: discs don't overlap, no control covers them, each turn takes a number inward, and
-  a followed number's label is in the frame and clear of every loop's middle.
+  a followed number's label is large enough, near its dot, in the frame and clear of every loop's middle.
 
 ## Choices that the brief left open
 
@@ -167,7 +168,8 @@ Only tested:
   each hundred games on four cores, and until a reload, only a game that changes is checked again. If
   no worker can be loaded, the page does the checking itself, which has been tried only by hand.
 - On the map, a followed number's label moves round its dot to keep clear of a loop's middle, so that
-  both can be read.
+  both can be read. It grows with the map, and from 320 pixels wide upward its type is at least 11
+  pixels. On a phone, where small loops crowd a corner, it can be up to 32 pixels from its dot.
 - The solved screen doesn't show the notebook, though it stays saved, and a solved machine can't be
   played again.
 - Nobody else has to trust a score. Editing the saved text can change the coins and the peeks, and the

@@ -1,4 +1,5 @@
 // The map of all ten thousand numbers flowing home.
+import browser
 import extra/zoomable { Zoom, Zoomable }
 import widgets/floating
 import ./atlas { Atlas, core, height, width }
@@ -29,11 +30,18 @@ pub view FlowMap(
 ) {
   var zoom = Zoom()
 
+  // How wide the map is drawn, before any zooming.
+  var pixels = width
+
   // The keyboard's pointer, which sets out from the traced number.
   var sight: Point? = none
 
   // The loop whose letter is being pointed at, or was tapped.
   var opened: Size? = none
+
+  fn measure(layers: HTMLElement) {
+    ResizeObserver(_ => @pixels = F64(layers.offset_width)).observe(layers)
+  }
 
   // The arrows are taken, since they pan the map.
   fn steer(event: KeyEvent) {
@@ -76,6 +84,7 @@ pub view FlowMap(
       class="layers"
       role="presentation"
       class.flowing={time > 0.0}
+      on.mount={measure(element)}
       on.pointermove={
         if event.touch { return }
         @opened = letter_at(event)
@@ -93,7 +102,9 @@ pub view FlowMap(
       <Basins atlas={atlas} letters={letters}/>
       <svg class="overlay" viewBox="0 0 {width} {height}" aria-hidden="true">
         if time > 0.0 { <Tide atlas={atlas} letters={letters} time={time}/> }
-        if traced is some(number) { <Route atlas={atlas} number={number}/> }
+        if traced is some(number) {
+          <Route atlas={atlas} number={number} map_pixels={@pixels * @zoom.scale}/>
+        }
         for home in 0..atlas.discs.size {
           <Home atlas={atlas} home={home} index={letters[home]}/>
         }

@@ -133,3 +133,16 @@ test "in any window from 320 wide, a label is readable, grows with the map, and 
     expect label.overlaps(near) and not label.overlaps(dot)
   }
 }
+
+test "a label keeps its size as a phone is turned, and grows once the map is zoomed well in" {
+  set_time_limit(120s)
+  tab = open_map(is_phone: true)
+  for (across, down) in [(568, 320), (320, 568)] {
+    tab.resize(across, down)
+    expect 11.0 <= label_type(tab) <= 12.0
+  }
+
+  for _ in 0..2 { tab.click("Zoom in") }
+  wait(1s)
+  expect 21.5 <= label_type(tab) <= 22.5
+}

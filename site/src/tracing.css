@@ -7,10 +7,11 @@
 text {
   fill: white;
   stroke: var(--well);
-  stroke-width: 5;
+  stroke-width: 0.26em;
   stroke-linejoin: round;
   paint-order: stroke;
-  font: 700 19px var(--font-digits);
+  font-family: var(--font-digits);
+  font-weight: 700;
   text-anchor: middle;
   dominant-baseline: central;
 }

@@ -1,16 +1,17 @@
 // Following one number home, on the map and in words.
 import icons { Icon }
-import ./atlas { Atlas }
+import ./atlas { Atlas, label_scale, label_type }
 import ./digits { Number, read, show }
 import ./flow { Flow }
 import ./loops { letter }
 import ./strokes { curve_from }
 
-// The number's way home, drawn over the map.
-pub view Route(atlas: Atlas, number: Number) {
+// The number's way home, drawn over a map that's `map_pixels` wide.
+pub view Route(atlas: Atlas, number: Number, map_pixels: F64) {
   live stops = atlas.flow.way_home(number)
   live start = atlas.sites[number].point
-  live label = atlas.label_place(number)
+  live scale = label_scale(map_pixels)
+  live label = atlas.label_place(number, @scale)
   live line = @stops[..@stops.size - 1].map(stop => curve_from(atlas, stop).svg()).join("")
 
   <g class="route">
@@ -20,7 +21,7 @@ pub view Route(atlas: Atlas, number: Number) {
       <circle cx={atlas.sites[stop].point.x} cy={atlas.sites[stop].point.y} r="2.6"/>
     }
     <circle class="start" cx={@start.x} cy={@start.y} r="7"/>
-    <text x={@label.x} y={@label.y}>{show(number)}</text>
+    <text x={@label.x} y={@label.y} font-size={label_type * @scale}>{show(number)}</text>
   </g>
 }
 
