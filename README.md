@@ -124,6 +124,8 @@ Only tested:
 - That any line of My machines can be brought wholly into view in a window of at least 480 by 235, and
   each part of it down to 320 by 180, with nothing to scroll sideways.
 - That from 320 pixels wide upward, all of a notebook's line shows at once and can still be sorted.
+- That after Enter or Space on any button of the bench, the focus is in view near it, and that if it
+  has moved, the same key again does nothing. That a tap leaves the focus out of every field.
 - That a link keeps its machine. site/src/golden/machines.txt has 99 secrets with their spare tiles,
   from all four levels, and slow/every_machine.stet has checksums of all the numbered ones.
 - That the spare tiles are a fair draw, which is tried on 3,000 gentle machines.
@@ -170,6 +172,11 @@ Only tested:
 - On the map, a followed number's label moves round its dot to keep clear of a loop's middle, so that
   both can be read. It grows with the map, and from 320 pixels wide upward its type is at least 11
   pixels. On a phone, where small loops crowd a corner, it can be up to 32 pixels from its dot.
+- When a button that's pressed by the keys is removed or disabled, the ring goes to a place close by
+  that does nothing if it's pressed, and Tab goes on from there. After a look that's the offer of
+  looks, after Remove the next step or else the one above, after Clear the bench's heading, and after a
+  wrong guess or its Feed the report. Giving up, Dismiss and Next machine do likewise. A click or a tap
+  doesn't scroll to those places, so a double one can't land on another button.
 - The solved screen doesn't show the notebook, though it stays saved, and a solved machine can't be
   played again.
 - Nobody else has to trust a score. Editing the saved text can change the coins and the peeks, and the
@@ -216,7 +223,7 @@ site/src/proofs.
 | The state | address, session, damage |
 | Working a machine out | workshop, cabinet, gears, loops, notebook, bench, looking, known, guessing |
 | The solved machine | solved, map, tracing, playback |
-| The frame | app, masthead, score, help, my_machines |
+| The frame | app, masthead, score, help, my_machines, landing |
 
 The page uses Stet's look, icons, dialog, tooltips, floating, data_table, sortable and zoomable. It
 leaves out widgets/tabs, since the levels are links to addresses, and widgets/toasts, since the report

@@ -1,3 +1,5 @@
+.heading { flex: 1 }
+
 .tray {
   display: grid;
   grid-template-columns: repeat(2, minmax(0, 1fr));

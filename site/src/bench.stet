@@ -7,6 +7,7 @@ import ./digits { Number, read, show }
 import ./fate { fate_of }
 import ./guessing { ClueCount, Guessing }
 import ./known { KnownTurns, TurnCount }
+import ./landing { Landing, land }
 import ./looking { LookOffer, Looks }
 import ./loops { letter }
 import ./recipe { turn }
@@ -19,8 +20,15 @@ pub view Bench(edit typed: Text, on.feed: Number) {
 
   <section class="panel bench">
     <header>
-      <h2>"Your recipe"</h2>
-      <button class="link" disabled={session.draft.is_empty()} on.click={session.set_draft([])}>
+      <Landing id="recipe" class="heading"><h2>"Your recipe"</h2></Landing>
+      <button
+        class="link"
+        disabled={session.draft.is_empty()}
+        on.click={
+          session.set_draft([])
+          land(event, "recipe")
+        }
+      >
         "Clear"
       </button>
     </header>
@@ -44,9 +52,11 @@ pub view Bench(edit typed: Text, on.feed: Number) {
         />
       </label>
       if session.draft.is_empty() {
-        <p class="blank">
-          "Pick {address.level.step_count} of the steps above, in the order they run."
-        </p>
+        <Landing id="no-steps">
+          <p class="blank">
+            "Pick {address.level.step_count} of the steps above, in the order they run."
+          </p>
+        </Landing>
       } else {
         <Draft sample={@sample}/>
         if @sample is some(number) { <Comparison sample={number}/> }
@@ -85,6 +95,14 @@ view Draft(sample: Number?) {
     session.set_draft(draft)
   }
 
+  // The focus goes to the row that takes this one's place, or else to the one above.
+  fn remove(step: Step, press: PointerEvent) {
+    at = session.draft.find(step) else return
+    session.toggle(step)
+    neighbor = session.draft.get(at) else session.draft.last()
+    land(press, if neighbor is some(other) { "step-{other.name}" } else { "no-steps" })
+  }
+
   <Sortable
     class="draft"
     items={session.draft}
@@ -94,12 +112,12 @@ view Draft(sample: Number?) {
     on.move={move(value)}
   >
     view row(step) {
-      <div class="step">
+      <Landing id="step-{step.name}" class="step">
         <div><b>{step.title}</b><small>{step.meaning}</small></div>
         <button
           class="icon ghost small"
           aria-label="Remove {step.title}"
-          on.click={session.toggle(step)}
+          on.click={remove(step, event)}
         >
           <Icon name={icons.trash_2}/>
         </button>
@@ -108,7 +126,7 @@ view Draft(sample: Number?) {
             {show(turn(session.draft[..at + 1], start))}
           }
         </span>
-      </div>
+      </Landing>
     }
   </Sortable>
 }

@@ -2,6 +2,7 @@
 import widgets/dialog
 import ./digits { Number, number_count, show }
 import ./game { miss_cost }
+import ./landing { Landing, land }
 import ./miss { Miss }
 import ./recipe { are_same, collapses, turn }
 import ./session
@@ -27,7 +28,7 @@ live advice = if session.draft.is_empty() {
   "It fits {@fitting} of your {session.clues.size.with_noun("clue", "clues")}."
 }
 
-action give_up() {
+action give_up(press: PointerEvent) {
   skip if running
 
   detail = "The secret will replace your recipe on the bench. "
@@ -39,7 +40,10 @@ action give_up() {
     decline: "Keep trying",
   )
 
-  if is_sure { session.give_up() }
+  if is_sure {
+    session.give_up()
+    land(press, "stakes")
+  }
 }
 
 pub view ClueCount() {
@@ -60,26 +64,31 @@ pub view Guessing(on.feed: Number) {
     <button
       class="primary"
       disabled={session.draft.is_empty() or @is_collapsing or @is_ruled_out}
-      on.click={session.guess()}
+      on.click={
+        session.guess()
+        land(event, "report")
+      }
     >
       "Guess this recipe"
     </button>
     <div role="status">
       if session.last_miss is some(miss) { <Report miss={miss} on.feed={on.feed(value)}/> }
     </div>
-    <footer>
-      <small>"A wrong guess costs {miss_cost} coins."</small>
-      if session.revealed is none {
-        <button class="link" on.click={give_up()}>"Give up"</button>
-      }
-    </footer>
+    <Landing id="stakes">
+      <footer>
+        <small>"A wrong guess costs {miss_cost} coins."</small>
+        if session.revealed is none {
+          <button class="link" on.click={give_up(event)}>"Give up"</button>
+        }
+      </footer>
+    </Landing>
   </div>
 }
 
 view Report(miss: Miss, on.feed: Number) {
   live can_expose = session.game.can_expose(miss)
 
-  <div class="report" key={session.game.misses.size}>
+  <Landing id="report" class="report" key={session.game.misses.size}>
     <p>
       <b>"Your last guess was wrong. "</b>
       "One turn of it agrees with the machine on {miss.agreeing.with_commas()} of the 10,000 numbers. "
@@ -93,7 +102,15 @@ view Report(miss: Miss, on.feed: Number) {
       }
     </p>
     if @can_expose and not session.game.fed.has(miss.lead) {
-      <button class="small" on.click={on.feed(miss.lead)}>"Feed {show(miss.lead)}"</button>
+      <button
+        class="small"
+        on.click={
+          on.feed(miss.lead)
+          land(event, "report")
+        }
+      >
+        "Feed {show(miss.lead)}"
+      </button>
     }
-  </div>
+  </Landing>
 }

@@ -3,6 +3,7 @@ import icons { Icon }
 import widgets/dialog
 import ./address
 import ./game { feed_cost, look_cost, miss_cost, most_peeks, peek_cost }
+import ./landing { land }
 import ./session
 
 pub view HelpButton() {
@@ -103,7 +104,15 @@ pub view DamageNote() {
           :whole_text(_) => "Your saved games couldn't be read, so your progress may be missing."
         }
       </p>
-      <button class="small ghost" on.click={session.dismiss_damage()}>"Dismiss"</button>
+      <button
+        class="small ghost"
+        on.click={
+          session.dismiss_damage()
+          land(event, "bar")
+        }
+      >
+        "Dismiss"
+      </button>
     </div>
   }
 }

@@ -3,7 +3,6 @@
   gap: 0.35rem;
   padding: 0.5rem 0.4rem 0.1rem;
   border-top: 1px solid var(--line);
-  outline: none;
   color: var(--muted-foreground);
 }
 

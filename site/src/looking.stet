@@ -3,11 +3,12 @@ import icons { Icon }
 import ./address
 import ./digits { Number, show }
 import ./game { look_cost, most_peeks }
+import ./landing { Landing, land }
 import ./look { Look, Spot }
 import ./session
 
 pub view LookOffer(sample: Number?) {
-  <div class="offer" tabindex="-1">
+  <Landing id="offer" class="offer">
     if sample is some(number) and is_in_notebook(number) {
       <p>"Look at "<b class="digits">{show(number)}</b>" inside the machine"</p>
       // A button that's been used stays where it is, so a double click can't buy its neighbor.
@@ -18,7 +19,10 @@ pub view LookOffer(sample: Number?) {
             class="small"
             aria-label="Look at {show(number)} after step {place}"
             disabled={not session.can_look(spot)}
-            on.click={session.look(spot)}
+            on.click={
+              session.look(spot)
+              land(event, "offer")
+            }
           >
             "After step {place}"
           </button>
@@ -31,7 +35,7 @@ pub view LookOffer(sample: Number?) {
       "A look costs {look_cost} coins and uses one of your {most_peeks} peeks."
       if session.game.peeks_left() == 0 { " You have none left." }
     </small>
-  </div>
+  </Landing>
 }
 
 fn is_in_notebook(number: Number) -> Bool {

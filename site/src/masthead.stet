@@ -2,6 +2,7 @@
 import icons { Icon }
 import ./address { last_serial, link, next_link }
 import ./help { HelpButton }
+import ./landing { Landing }
 import ./machine { Level, Serial }
 import ./my_machines { MachinesButton }
 import ./score { Score }
@@ -16,7 +17,7 @@ pub view Masthead() {
     </hgroup>
     <div class="openers"><MachinesButton/><HelpButton/></div>
   </header>
-  <div class="bar">
+  <Landing id="bar" class="bar">
     <nav class="levels" aria-label="Levels">
       for level in Level.all {
         <a
@@ -45,5 +46,5 @@ pub view Masthead() {
       }
     </nav>
     <Score/>
-  </div>
+  </Landing>
 }

@@ -5,6 +5,7 @@ import ./atlas { chart }
 import ./digits { Number, read, show }
 import ./flow { Flow, survey }
 import ./gears { Gears }
+import ./landing { land }
 import ./loops { Badge }
 import ./map { FlowMap }
 import ./playback { Playback }
@@ -66,7 +67,7 @@ view Result(secret: Recipe) {
       <h2 tabindex="-1" autofocus>
         if session.game.has_given_up { "Seals broken" } else { "You worked it out" }
       </h2>
-      <a class="button primary" href={address.next_link()}>
+      <a class="button primary" href={address.next_link()} on.click={land(event, "bar")}>
         "Next machine"<Icon name={icons.arrow_right}/>
       </a>
     </header>
