@@ -136,7 +136,8 @@ Only tested:
 - That a replaced machine's old game starts afresh, and the line that says so.
 - The line about a game that can't be read, which is tried on five kinds of damage.
 - The map's layout: discs don't overlap, no control covers them, each turn takes a number inward, and
-  a followed number's label is large enough, near its dot, in the frame and clear of every loop's middle.
+  a followed number's label is large enough, near its dot, in the frame and clear of every loop's
+  middle. slow/every_label.stet finds a place for every number's label on every map.
 
 ## Choices that the brief left open
 
@@ -159,10 +160,11 @@ Only tested:
 - Giving up forfeits the stars and puts the secret on the bench, and its dialog says that this replaces
   the player's recipe. Guessing the secret still unfolds the map. The bench says so until then, and
   gives its usual advice as well once the recipe has been edited.
-- My machines keeps a main loop sealed until its machine is solved or given up, though the ticket asked
-  for one on every line. The loop and its count would be a free clue, and until then the page shows
-  nothing of a secret beyond what the player has been told. A machine that's been given up has its
-  loop, and is Unsolved until it's guessed.
+- My machines keeps a main loop sealed until its machine is solved or given up. The loop and its count
+  would be a free clue, and until then the page shows nothing of a secret beyond what the player has
+  been told. A machine that's been given up has its loop, and is Unsolved until it's guessed.
+- Machines that share a secret each count in the totals. Winning Gentle Nos. 1, 26 and 51 with the same
+  recipe is three solved, each with its own stars.
 - The list goes by each game as its own page would show it. So it leaves out one that starts afresh,
   and one whose only move was a false win.
 - For that, each game is checked against its machine, in workers and only while the list is open. A
