@@ -1,5 +1,5 @@
 import test_tabs { css, open_tab }
-import ./player { feed, games_key, pick }
+import ./player { feed, games_key, listed, open_list, pick, solve_warm_up }
 
 with test_tabs
 
@@ -116,4 +116,44 @@ test "going Back while asked about giving up spoils neither machine" {
   expect tab.texts(css(".works li")) == ["sealed", "sealed"]
   tab.forward()
   expect tab.texts(css(".works li")) == ["sealed", "sealed"]
+}
+
+test "there's one warm-up, which leads on to the gentle machine that was open last" {
+  tab = open_tab("/?level=gentle&no=7")
+  tab.click("Warm-up")
+  solve_warm_up(tab)
+  tab.click("Next machine")
+  expect tab.address() == "/?level=gentle&no=7" and tab.texts(css(".serial")) == ["No. 7"]
+
+  tab.visit("/?level=warm_up&no=5")
+  expect tab.address() == "/?level=warm_up&no=1" and tab.is_visible("You worked it out")
+}
+
+test "a level's last machine leads on to its first, and is listed once it's won" {
+  tab = open_tab("/?level=fiendish&no=9999")
+  pick(tab, ["Double", "Take from 9999", "Sort up", "Swap halves", "Guess this recipe"])
+  tab.click("Next machine")
+  expect tab.address() == "/?level=fiendish&no=1"
+  open_list(tab)
+  expect listed(tab)[1..] == [
+    "Fiendish No. 9999 | 0 spent | 3 of 3 stars | 2901 → 7914 → 4711 → 7705 → 8945, where 6,312 settle",
+  ]
+}
+
+test "what was typed or refused on one machine isn't carried to another" {
+  tab = open_tab("/?level=gentle&no=1")
+  feed(tab, "1234")
+  tab.type("Try it on", "1093")
+  feed(tab, "12a")
+  refusal = "Type up to four digits, such as 3524."
+  expect tab.is_visible(refusal)
+
+  for (link, verdict) in [
+    ("Following machine", "Waiting for a number"),
+    ("Previous machine", "1234 reaches loop A in 3 turns"),
+  ] {
+    tab.click(link)
+    expect tab.value("Try it on") == "3524" and tab.value("A number to feed") == ""
+    expect not tab.is_visible(refusal) and tab.texts(css(".verdict")) == ["{verdict}"]
+  }
 }

@@ -61,6 +61,15 @@ test "the help explains this machine's steps, and only the warm-up tells its sec
   expect tab.count(css("dialog")) == 0
 }
 
+test "a dialog opens with the focus on Close, and gives it back to its button" {
+  (button, key) = (each("How to play", "My machines"), each("escape", "enter"))
+  tab = open_tab("/")
+  tab.press_in(button, "enter")
+  expect tab.texts(css("dialog h2")) == ["{button}"] and tab.is_focused("Close")
+  tab.press(key)
+  expect tab.count(css("dialog")) == 0 and tab.is_focused(button)
+}
+
 test "the page states the prices that it charges" {
   tab = open_tab("/")
   expect tab.is_visible("Each new number costs 1 coin.")

@@ -1,6 +1,7 @@
+import json
 import random
 import test_tabs { BrowserTab, css, open_tab }
-import ./player { feed, games_key, open_saved, solved_gentle }
+import ./player { feed, games_key, listed, open_list, open_saved, solved_gentle }
 
 with test_tabs
 
@@ -164,4 +165,33 @@ test "whatever the damage, each machine's page warns of it just when a game has 
 
   expect (kept == 3) == (harm == :nothing)
   expect warnings == (if kept == 3 { 0 } else { 3 })
+}
+
+fn saved_names(tab: BrowserTab) -> List<Text> {
+  text = tab.stored(:local, games_key) else panic("nothing was saved")
+  games = json.try_decode<Map<Text, json.RawJson>>(text) else panic("the text can't be read")
+  games.keys().sorted()
+}
+
+test "one move sets a damaged game aside and deletes a replaced one, and only the report stays" {
+  text = `{"tricky-82":{"game":{"fed":[1]}},"gentle-2":{"game":{"fed":[1,1]}},`
+    + `"gentle-3":{"game":{"fed":[7]}}}`
+  tab = open_saved("/?level=tricky&no=82", text)
+  expect tab.texts(css(".spent")) == ["0 spent"] and tab.count(css(".note")) == 2
+  expect warns(tab) and tab.is_visible("This machine was replaced.")
+
+  feed(tab, "1234")
+  tab.reload()
+  expect tab.texts(css(".note p")) == ["A saved game couldn't be read, so it starts afresh."]
+  expect tab.count(css(".note")) == 1
+  expect saved_names(tab) == ["gentle-3", "tricky-82-replacement"]
+
+  tab.click("Dismiss")
+  tab.reload()
+  expect tab.count(css(".note")) == 0
+  open_list(tab)
+  expect listed(tab)[1..] == [
+    "Gentle No. 3 | 1 spent | Unsolved | Sealed until it's solved or given up",
+    "Tricky No. 82 | 1 spent | Unsolved | Sealed until it's solved or given up",
+  ]
 }

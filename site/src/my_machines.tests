@@ -285,3 +285,35 @@ test "the longest line can be read in a window of any shape, and whole from 480 
     expect can_show(tab, screen, css(".totals")) and can_show(tab, screen, "Close")
   }
 }
+
+test "a win that couldn't be saved is listed until a reload" {
+  tab = open_tab("/?level=gentle&no=1")
+  tab.set_storage_full(true)
+  feed(tab, "1234")
+  pick(tab, ["Subtract reverse", "Rotate", guess])
+  open_list(tab)
+  expect listed(tab) == [
+    "1 solved · 3 stars",
+    "Gentle No. 1 | 1 spent | 3 of 3 stars | 0928 → 6382 → 5463 → 8181 → 3636 → 2737 → 3655, where 3,290 settle",
+  ]
+
+  tab.reload()
+  expect tab.texts(css(".works li")) == ["sealed", "sealed"]
+  expect tab.texts(css(".spent")) == ["0 spent"]
+}
+
+test "a main loop is written alike in the legend, on the map and in the list" {
+  set_time_limit(120s)
+  cycle: Text = "0090 → 1089 → 7273 → 2287 → 0909 → 0999 → 9910 → 3277 → 5005"
+  tab = open_tab("/?level=tricky&no=59")
+  pick(tab, ["Digit gaps", "Double", "Subtract reverse", guess])
+  expect tab.texts(css(".legend .letter")) == ["A", "B"]
+  expect tab.texts(css(".legend .cycle")) == ["0000", cycle]
+  expect tab.texts(css(".legend small"))
+    == ["1,626 numbers · not in your notebook", "8,374 numbers · not in your notebook"]
+
+  tab.hover(css(".home text", text: "B"))
+  expect tab.texts(css(".members")) == [cycle]
+  open_list(tab)
+  expect tab.texts(css("dialog .cycle")) == [cycle]
+}

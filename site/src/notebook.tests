@@ -19,6 +19,18 @@ test "the notebook lists each number once, newest first" {
   expect tab.texts(css(".fed")) == ["6174", "7777", "3524", "0001"]
 }
 
+test "sorting the notebook by number or by loop costs nothing" {
+  tab = open_tab("/")
+  for typed in ["3524", "7777", "0001", "6174"] { feed(tab, typed) }
+  tab.click("Fed")
+  expect tab.texts(css(".fed")) == ["0001", "3524", "6174", "7777"]
+  tab.click("Fed")
+  expect tab.texts(css(".fed")) == ["7777", "6174", "3524", "0001"]
+  tab.click("Loop")
+  expect tab.texts(css("td .letter")) == ["A", "A", "A", "B"]
+  expect tab.texts(css(".fed")).last() == "7777" and tab.texts(css(".spent")) == ["4 spent"]
+}
+
 test "a peek shows one turn, and there are only three" {
   tab = open_tab("/")
   for typed in ["3524", "1", "2", "3"] { feed(tab, typed) }
