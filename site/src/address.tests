@@ -1,5 +1,5 @@
 import test_tabs { css, open_tab }
-import ./player { feed, games_key, listed, open_list, pick, solve_warm_up }
+import ./player { click_each, feed, games_key, listed, open_list, solve_warm_up }
 
 with test_tabs
 
@@ -36,7 +36,7 @@ test "the page deals the same machine as golden/machines.txt, with its tiles in 
     "Subtract start", "Add digit sum", "Double", "Halve",
   ]
 
-  pick(tab, ["Give up", "Break them"])
+  click_each(tab, ["Give up", "Break them"])
   expect tab.texts(css(".works li")) == ["Double", "Take from 9999", "Sort up", "Swap halves"]
 }
 
@@ -51,7 +51,7 @@ test "the serial numbers wrap round, in both directions" {
 test "each machine keeps its own game, and each level its place" {
   tab = open_tab("/")
   feed(tab, "3524")
-  pick(tab, ["Sort down"])
+  click_each(tab, ["Sort down"])
   tab.click("Gentle")
   tab.click("Following machine")
   expect tab.texts(css(".spent")) == ["0 spent"] and tab.count(css(".step")) == 0
@@ -131,7 +131,7 @@ test "there's one warm-up, which leads on to the gentle machine that was open la
 
 test "a level's last machine leads on to its first, and is listed once it's won" {
   tab = open_tab("/?level=fiendish&no=9999")
-  pick(tab, ["Double", "Take from 9999", "Sort up", "Swap halves", "Guess this recipe"])
+  click_each(tab, ["Double", "Take from 9999", "Sort up", "Swap halves", "Guess this recipe"])
   tab.click("Next machine")
   expect tab.address() == "/?level=fiendish&no=1"
   open_list(tab)

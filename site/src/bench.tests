@@ -1,5 +1,6 @@
-import test_tabs { css, open_blank_tab, open_tab }
-import ./player { feed, pick }
+import test_tabs { css, open_tab }
+import ./player { click_each, feed }
+import ./screens { phone }
 
 with test_tabs
 
@@ -10,14 +11,14 @@ test "the bench shows the sample after each step, and what each tile would do ne
   tab.type("Try it on", "1093")
   expect tab.texts(css(".tile small")) == ["9310", "4994", "7192", "0000"]
 
-  pick(tab, ["Sort down", "Subtract start"])
+  click_each(tab, ["Sort down", "Subtract start"])
   expect tab.texts(css(".step .value")) == ["9310", "8217"]
   expect tab.texts(css(".tile small")) == ["5345", "1089"]
 }
 
 test "steps can be taken out, reordered and cleared" {
   tab = open_tab("/")
-  pick(tab, ["Add reverse", "Subtract reverse", "Sort down", "Subtract start", "Add reverse"])
+  click_each(tab, ["Add reverse", "Subtract reverse", "Sort down", "Subtract start", "Add reverse"])
   tab.click("Remove Subtract start")
   expect tab.texts(css(".step b")) == ["Subtract reverse", "Sort down"]
 
@@ -31,7 +32,7 @@ test "steps can be taken out, reordered and cleared" {
 
 test "a sample that isn't a number shows no working" {
   tab = open_tab("/")
-  pick(tab, ["Sort down"])
+  click_each(tab, ["Sort down"])
   expect tab.texts(css(".comparison p")) == ["Repeated, yours reaches 5432 in 1 turn."]
   tab.type("Try it on", "x")
   expect tab.texts(css(".step .value")) == [""] and tab.count(css(".comparison")) == 0
@@ -40,7 +41,7 @@ test "a sample that isn't a number shows no working" {
 test "a loop that isn't in the notebook is told by its size and its smallest number" {
   // The figures come from a program in Python.
   tab = open_tab("/")
-  pick(tab, ["Add reverse"])
+  click_each(tab, ["Add reverse"])
   expect tab.texts(css(".comparison p"))
     == ["Repeated, yours reaches a loop of 98 that includes 0109 in 1 turn."]
 }
@@ -48,14 +49,14 @@ test "a loop that isn't in the notebook is told by its size and its smallest num
 test "the bench compares with the machine only where its turn is known" {
   tab = open_tab("/")
   feed(tab, "1")
-  pick(tab, ["Sort down"])
+  click_each(tab, ["Sort down"])
   expect tab.value("Try it on") == "0001"
   expect tab.texts(css(".comparison p")) == ["Repeated, yours reaches 1000 in 1 turn."]
 
   tab.click("Try 6174 on your recipe")
   expect tab.texts(css(".comparison .bad")) == ["But the machine turns 6174 into 6174."]
 
-  pick(tab, ["Subtract reverse"])
+  click_each(tab, ["Subtract reverse"])
   tab.click("Peek at 0001")
   expect tab.texts(css(".comparison p"))
     == ["The machine also turns 0001 into 0999.", "Repeated, yours reaches loop A in 5 turns."]
@@ -64,9 +65,9 @@ test "the bench compares with the machine only where its turn is known" {
 test "the notebook says which clues the recipe fits" {
   tab = open_tab("/")
   for typed in ["3524", "0", "7777"] { feed(tab, typed) }
-  pick(tab, ["Sort down"])
+  click_each(tab, ["Sort down"])
   expect tab.texts(css(".fit")) == ["Other loop", "Fits", "Other loop"]
-  pick(tab, ["Subtract reverse"])
+  click_each(tab, ["Subtract reverse"])
   expect tab.texts(css(".fit")) == ["Fits", "Fits", "Fits"]
 }
 
@@ -75,7 +76,7 @@ test "both counts stay on the bench when the advice is about something else" {
   for typed in ["3524", "0", "1"] { feed(tab, typed) }
   expect tab.count(css(".counts")) == 0
   for targets in ["Sort down,Guess this recipe", "Clear,Subtract start"] {
-    pick(tab, targets.split(',').list())
+    click_each(tab, targets.split(',').list())
     expect not tab.has_text(css(".advice"), "clue")
     expect tab.texts(css(".counts p")) == ["1 of 2 known turns right", "Fits 1 of 3 clues"]
   }
@@ -83,13 +84,10 @@ test "both counts stay on the bench when the advice is about something else" {
 
 test "a phone shows the tiles, the looks' marks and both counts together" {
   set_time_limit(120s)
-  tab = open_blank_tab()
-  tab.add_touch_screen()
-  tab.resize(390, 800)
-  tab.visit("/?level=fiendish&no=81")
+  tab = phone.open("/?level=fiendish&no=81")
   for typed in ["0000", "0115", "0118", "0119", "0128", "0541"] { feed(tab, typed) }
   for place in 1..=3 { tab.click("Look at 0541 after step {place}") }
-  pick(tab, ["Digit gaps", "Swap halves", "Subtract start", "Add start"])
+  click_each(tab, ["Digit gaps", "Swap halves", "Subtract start", "Add start"])
   expect tab.count(css(".known-turn")) == 21
 
   boxes = tab.bounding_boxes(css(".tile, .mark, .counts p"))

@@ -1,7 +1,8 @@
 import json
 import random
 import test_tabs { BrowserTab, css, open_tab }
-import ./player { feed, games_key, listed, open_list, open_saved, solved_gentle }
+import ./player { feed, games_key, listed, open_list, solved_gentle }
+import ./screens { desk }
 
 with test_tabs
 
@@ -11,7 +12,7 @@ const cut_short = `{"gentle-1":{"ga`
 fn warns(tab: BrowserTab) -> Bool { tab.has_text(css("body"), "couldn't be read") }
 
 test "a game that can't be read is reported on another machine, until that's dismissed" {
-  tab = open_saved("/?level=gentle&no=1", "\{{solved_gentle},{fed_twice}}")
+  tab = desk.open("/?level=gentle&no=1", saved: "\{{solved_gentle},{fed_twice}}")
   expect tab.is_visible("You worked it out")
   expect tab.has_text(css("body"), "A saved game couldn't be read")
 
@@ -24,7 +25,7 @@ test "a game that can't be read is reported on another machine, until that's dis
 }
 
 test "text that can't be read at all is reported, and play goes on" {
-  tab = open_saved("/", cut_short)
+  tab = desk.open("/", saved: cut_short)
   expect tab.has_text(css("body"), "Your saved games couldn't be read")
   feed(tab, "3524")
   expect tab.texts(css(".fed")) == ["3524"] and warns(tab)
@@ -40,7 +41,7 @@ test "nothing is reported on a first visit, or when all the games can be read" {
 
 test "a report outlasts moves and reloads until it's dismissed, in every tab" {
   key = each(games_key, "progress")
-  tab = open_saved("/", each(cut_short, "\{{fed_twice}}"), key: key)
+  tab = desk.open("/", saved: each(cut_short, "\{{fed_twice}}"), key: key)
   other = open_tab("/?level=gentle&no=2")
   feed(tab, "3524")
   feed(other, "1")
@@ -56,7 +57,7 @@ test "a report outlasts moves and reloads until it's dismissed, in every tab" {
 
 test "dismissing changes no saved game, and a move doesn't bring the report back" {
   (text, key) = (each(cut_short, "\{{fed_twice}}"), each(games_key, "progress"))
-  tab = open_saved("/", text, key: key)
+  tab = desk.open("/", saved: text, key: key)
   tab.click("Dismiss")
   tab.reload()
   expect not warns(tab) and tab.stored(:local, key) == text
@@ -66,7 +67,7 @@ test "dismissing changes no saved game, and a move doesn't bring the report back
 }
 
 test "a dismissal covers the same damage beside other games, and no new damage" {
-  tab = open_saved("/", "\{{fed_twice}}")
+  tab = desk.open("/", saved: "\{{fed_twice}}")
   tab.click("Dismiss")
   tab.store(:local, games_key, "\{{solved_gentle},{fed_twice}}")
   expect not warns(tab)
@@ -79,7 +80,7 @@ test "a dismissal covers the same damage beside other games, and no new damage" 
 }
 
 test "losing the games that were saved since a dismissal is new damage, though it looks the same" {
-  tab = open_saved("/", cut_short)
+  tab = desk.open("/", saved: cut_short)
   tab.click("Dismiss")
   feed(tab, "3524")
   tab.store(:local, games_key, cut_short)
@@ -95,7 +96,7 @@ test "damage that a tab first meets as it saves is reported" {
 }
 
 test "a report can be dismissed when nothing can be saved" {
-  tab = open_saved("/", cut_short)
+  tab = desk.open("/", saved: cut_short)
   tab.set_storage_full(true)
   if each(false, true) { feed(tab, "1") }
   tab.click(css(".damage button"))  // Stet's notice of the failed save has a Dismiss too.
@@ -105,11 +106,11 @@ test "a report can be dismissed when nothing can be saved" {
 
 test "what another page saved as progress isn't taken for a damaged game" {
   text = each(`{"chapter":3}`, "chapter 3", "[1]", "\{\"chapter\":3,{solved_gentle}}")
-  expect not warns(open_saved("/", text, key: "progress"))
+  expect not warns(desk.open("/", saved: text, key: "progress"))
 }
 
 test "damage under the earlier name isn't reported once the games are read from the new one" {
-  tab = open_saved("/", "\{{solved_gentle}}")
+  tab = desk.open("/", saved: "\{{solved_gentle}}")
   tab.store(:local, "progress", cut_short)
   tab.reload()
   expect not warns(tab)
@@ -117,7 +118,7 @@ test "damage under the earlier name isn't reported once the games are read from 
 
 test "a game that's read in spite of a false win or an unknown field isn't reported" {
   entry = each(`{"game":{"fed":[12],"answer":["double"]}}`, `{"game":{"fed":[12]},"later":1}`)
-  tab = open_saved("/", "\{\"warm_up-1\":{entry}}")
+  tab = desk.open("/", saved: "\{\"warm_up-1\":{entry}}")
   expect tab.texts(css(".fed")) == ["0012"] and not warns(tab)
 }
 
@@ -154,7 +155,7 @@ test "whatever the damage, each machine's page warns of it just when a game has 
   set_time_limit(120s)
   (harm, key) = (Harm.all[each(0..Harm.all.size)], each(games_key, "progress"))
   var rng = random.new(each(1, 2, 3))
-  tab = open_saved("/", saved_with(harm, edit rng), key: key)
+  tab = desk.open("/", saved: saved_with(harm, edit rng), key: key)
 
   var kept = 0, warnings = 0
   for level in played_levels {
@@ -176,7 +177,7 @@ fn saved_names(tab: BrowserTab) -> List<Text> {
 test "one move sets a damaged game aside and deletes a replaced one, and only the report stays" {
   text = `{"tricky-82":{"game":{"fed":[1]}},"gentle-2":{"game":{"fed":[1,1]}},`
     + `"gentle-3":{"game":{"fed":[7]}}}`
-  tab = open_saved("/?level=tricky&no=82", text)
+  tab = desk.open("/?level=tricky&no=82", saved: text)
   expect tab.texts(css(".spent")) == ["0 spent"] and tab.count(css(".note")) == 2
   expect warns(tab) and tab.is_visible("This machine was replaced.")
 

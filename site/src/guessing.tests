@@ -1,5 +1,5 @@
 import test_tabs { css, open_tab }
-import ./player { feed, pick }
+import ./player { click_each, feed }
 
 with test_tabs
 
@@ -8,9 +8,9 @@ test "the right recipe solves the machine" {
   expect tab.is_disabled("Guess this recipe")
   feed(tab, "3524")
   feed(tab, "0")
-  pick(tab, ["Sort down"])
+  click_each(tab, ["Sort down"])
   expect tab.texts(css(".advice")) == ["It fits 1 of your 2 clues."]
-  pick(tab, ["Subtract reverse"])
+  click_each(tab, ["Subtract reverse"])
   expect tab.texts(css(".advice")) == ["It fits every clue so far."]
   expect tab.count(css(".solved")) == 0
 
@@ -21,7 +21,7 @@ test "the right recipe solves the machine" {
 
 test "a wrong guess is paid for once, and gives a number to try" {
   tab = open_tab("/")
-  pick(tab, ["Subtract reverse"])
+  click_each(tab, ["Subtract reverse"])
   tab.double_click("Guess this recipe")
   expect tab.texts(css(".spent")) == ["5 spent"] and tab.count(css(".solved")) == 0
   expect tab.is_disabled("Guess this recipe") and tab.is_visible("You've ruled this one out.")
@@ -36,13 +36,13 @@ test "a wrong guess is paid for once, and gives a number to try" {
 test "the report is about the latest wrong guess" {
   // The counts and the numbers come from a separate program in Python.
   tab = open_tab("/")
-  pick(tab, ["Subtract reverse", "Guess this recipe"])
+  click_each(tab, ["Subtract reverse", "Guess this recipe"])
   expect tab.texts(css(".report p")) == [report("715", "5864")]
-  pick(tab, ["Clear", "Sort down", "Add reverse", "Guess this recipe"])
+  click_each(tab, ["Clear", "Sort down", "Add reverse", "Guess this recipe"])
   expect tab.texts(css(".report p")) == [report("1", "6180")]
 
   // Building the first one again isn't guessing it again.
-  pick(tab, ["Clear", "Subtract reverse"])
+  click_each(tab, ["Clear", "Subtract reverse"])
   tab.reload()
   expect tab.is_disabled("Guess this recipe") and tab.texts(css(".spent")) == ["10 spent"]
   expect tab.texts(css(".report p")) == [report("1", "6180")]
@@ -55,7 +55,7 @@ fn report(count: Str, lead: Str) -> Text {
 
 test "a recipe that collapses can't be guessed" {
   tab = open_tab("/")
-  pick(tab, ["Subtract start"])
+  click_each(tab, ["Subtract start"])
   expect tab.is_visible("This sends everything straight to 0000. No machine hides such a recipe.")
   expect tab.is_disabled("Guess this recipe")
 }
@@ -86,12 +86,12 @@ const way_to_map = "Guessing the revealed recipe unfolds the map."
 
 test "giving up says that it replaces the player's recipe, and then how to reach the map" {
   tab = open_tab("/?level=gentle&no=1")
-  pick(tab, ["Double", "Give up"])
+  click_each(tab, ["Double", "Give up"])
   expect tab.has_text(css("dialog"), "The secret will replace your recipe")
   tab.click("Keep trying")
   expect tab.texts(css(".step b")) == ["Double"] and not tab.is_visible(way_to_map)
 
-  pick(tab, ["Give up", "Break them"])
+  click_each(tab, ["Give up", "Break them"])
   expect tab.texts(css(".step b")) == ["Subtract reverse", "Rotate"]
   expect tab.texts(css(".advice")) == [way_to_map]
   tab.reload()
@@ -102,7 +102,7 @@ test "giving up says that it replaces the player's recipe, and then how to reach
 
 test "an edit after giving up gets the usual advice, beside the way to the map" {
   tab = open_tab("/")
-  pick(tab, ["Give up", "Break them", "Clear", "Subtract reverse", "Guess this recipe"])
+  click_each(tab, ["Give up", "Break them", "Clear", "Subtract reverse", "Guess this recipe"])
   expect tab.texts(css(".advice")) == ["You've ruled this one out.", way_to_map]
   expect tab.texts(css(".spent")) == ["5 spent"]
 }
@@ -111,10 +111,10 @@ test "a recipe that fits every clue can still be wrong, and a peek shows where" 
   // This machine takes digit gaps and nudges them. Rotating first changes no number's fate.
   tab = open_tab("/?level=gentle&no=14")
   feed(tab, "1234")
-  pick(tab, ["Nudge digits", "Sort down", "Subtract start"])
+  click_each(tab, ["Nudge digits", "Sort down", "Subtract start"])
   expect tab.texts(css(".turns")) == ["5"] and tab.texts(css(".fit")) == ["3 turns"]
 
-  pick(tab, ["Clear", "Rotate", "Digit gaps", "Nudge digits"])
+  click_each(tab, ["Clear", "Rotate", "Digit gaps", "Nudge digits"])
   expect tab.texts(css(".advice")) == ["It fits every clue so far."]
   tab.click("Guess this recipe")
   expect tab.count(css(".solved")) == 0
@@ -133,7 +133,7 @@ test "a player with no peeks left isn't sold a number that only a peek could exp
     tab.click("Peek at {typed}")
   }
 
-  pick(tab, ["Rotate", "Digit gaps", "Nudge digits", "Guess this recipe"])
+  click_each(tab, ["Rotate", "Digit gaps", "Nudge digits", "Guess this recipe"])
   expect not tab.is_visible("Feed 6182")
   expect tab.texts(css(".report p")) == [
     "Your last guess was wrong. One turn of it agrees with the machine on 180 of the 10,000 numbers. "
@@ -153,7 +153,7 @@ test "doing what a report offers always shows that the guess was wrong" {
     tab.click("Peek at {typed}")
   }
 
-  pick(tab, tiles.split(',').list())
+  click_each(tab, tiles.split(',').list())
   tab.click("Guess this recipe")
   if tab.count(css(".report button")) == 0 {
     expect tab.has_text(css(".peeks"), "0 peeks left") and tab.has_text(css(".report"), "no peeks")

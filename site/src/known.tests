@@ -1,6 +1,7 @@
 import test_tabs { BrowserTab, css, open_tab, wait }
-import ./player { feed, open_saved, pick }
+import ./player { click_each, feed }
 import ./recipe { kaprekar }
+import ./screens { desk }
 
 with test_tabs
 
@@ -50,7 +51,7 @@ fn one_turn_away(count: Size) -> List<Number> {
 
 fn open_fed(numbers: [Number]) -> BrowserTab {
   fed = numbers.reversed().map(number => "{number}").join(",")
-  open_saved("/", `{"warm_up-1":{"game":{"fed":[` + fed + "]}}}")
+  desk.open("/", saved: `{"warm_up-1":{"game":{"fed":[` + fed + "]}}}")
 }
 
 test "more turns than a page of the notebook holds are all listed at once" {
@@ -62,7 +63,7 @@ test "more turns than a page of the notebook holds are all listed at once" {
 test "a very long list is all counted, and scrolls to its end" {
   fed = one_turn_away(300)
   tab = open_fed(fed)
-  pick(tab, ["Sort down", "Subtract reverse"])
+  click_each(tab, ["Sort down", "Subtract reverse"])
   expect fed.has(6174) and tab.texts(css(".turn-count")) == ["300 of 300 known turns right"]
   tab.scroll_by(css(".known"), 0.0, 100_000.0)
   wait(1s)

@@ -1,10 +1,9 @@
 import test_tabs { BrowserTab, css, wait }
-import ./player { feed, games_key, pick, solved_gentle }
-import ./screens { Screen, is_within }
+import ./player { click_each, feed, games_key, solved_gentle }
+import ./screens { Screen, desk, is_within, phone }
 
 with test_tabs
 
-const desk = Screen { width: 1280, height: 800, is_touch: false }
 const tricky = "/?level=tricky&no=1"
 
 fn is_in_view_on_bench(tab: BrowserTab, screen: Screen) -> Bool {
@@ -16,7 +15,7 @@ test "a look keeps the focus on the bench, and Enter again buys nothing" {
   tab = desk.open(tricky)
   feed(tab, "1234")
   tab.type("Try it on", "1234")
-  pick(tab, ["Halve", "Rotate"])
+  click_each(tab, ["Halve", "Rotate"])
   tab.press_in("Look at 1234 after step 1", "enter")
   expect tab.texts(css(".seen")) == ["1234 after step 1 is 0617"]
   expect tab.texts(css(".spent")) == ["21 spent"] and is_in_view_on_bench(tab, desk)
@@ -28,7 +27,7 @@ test "a look keeps the focus on the bench, and Enter again buys nothing" {
 test "a wrong guess keeps the focus on the bench, and Space again spends and opens nothing" {
   tab = desk.open(tricky)
   feed(tab, "1234")
-  pick(tab, ["Halve", "Rotate"])
+  click_each(tab, ["Halve", "Rotate"])
   tab.press_in("Guess this recipe", "space")
   expect tab.has_text(css(".report"), "agrees with the machine on 2 of the 10,000 numbers")
   expect tab.texts(css(".spent")) == ["6 spent"] and is_in_view_on_bench(tab, desk)
@@ -39,13 +38,13 @@ test "a wrong guess keeps the focus on the bench, and Space again spends and ope
 
 test "Remove and Clear keep the focus on the bench" {
   tab = desk.open(tricky)
-  pick(tab, ["Halve", "Rotate", "Add reverse"])
+  click_each(tab, ["Halve", "Rotate", "Add reverse"])
   tab.press_in("Remove Add reverse", "enter")
   expect tab.texts(css(".step b")) == ["Halve", "Rotate"] and is_in_view_on_bench(tab, desk)
   tab.press_in("Clear", "enter")
   expect tab.count(css(".step")) == 0 and is_in_view_on_bench(tab, desk)
 
-  pick(tab, ["Halve"])
+  click_each(tab, ["Halve"])
   tab.press_in("Remove Halve", "enter")
   expect tab.count(css(".step")) == 0 and is_in_view_on_bench(tab, desk)
   expect tab.texts(css(".spent")) == ["0 spent"]
@@ -123,7 +122,7 @@ test "Dismiss and Next machine leave the ring in view too" {
 
 test "a tap brings up no keyboard" {
   set_time_limit(120s)
-  tab = Screen { width: 390, height: 800 }.open(tricky, saved: busy_game)
+  tab = phone.open(tricky, saved: busy_game)
   for name in ["Look at 3524 after step 1", "Guess this recipe", "Remove Halve", "Clear"] {
     tab.tap(name)
     expect tab.count(css("input:focus, :focus-visible")) == 0

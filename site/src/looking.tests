@@ -1,5 +1,6 @@
 import test_tabs { BrowserTab, css, open_tab }
-import ./player { feed, games_key, open_saved, pick }
+import ./player { click_each, feed, games_key }
+import ./screens { desk }
 
 with test_tabs
 
@@ -43,7 +44,7 @@ test "a look is paid for once, and counts after a reload and in every tab" {
   set_time_limit(120s)
   tab = open_tab("/?level=tricky&no=1")
   for typed in ["1234", "8810"] { feed(tab, typed) }
-  pick(tab, ["Try your recipe on 1234", "Look at 1234 after step 1"])
+  click_each(tab, ["Try your recipe on 1234", "Look at 1234 after step 1"])
   expect purse(tab) == "22 spent, 2 peeks left" and on_sale(tab) == ["After step 2"]
   expect tab.texts(css(".first-turn")) == ["Peek", "Peek"] and not tab.screen().contains("6886")
 
@@ -53,7 +54,7 @@ test "a look is paid for once, and counts after a reload and in every tab" {
   expect purse(tab) == "32 spent, 1 peek left" and on_sale(tab) == ["After step 2"]
 
   other = open_tab("/?level=tricky&no=1")
-  pick(other, ["Try your recipe on 8810", "Look at 8810 after step 2"])
+  click_each(other, ["Try your recipe on 8810", "Look at 8810 after step 2"])
   for either in [tab, other] {
     expect either.texts(css(".seen")) == ["1234 after step 1 is 0617", "8810 after step 2 is 4054"]
     expect purse(either) == "52 spent, 0 peeks left" and either.count(css(".earned")) == 1
@@ -79,7 +80,7 @@ test "a look isn't sold if another tab has ruled it out, even before this one ha
 fn saved_tricky(fields: Str) -> Text { `{"tricky-1":{"game":{` + fields + "}}}" }
 
 fn open_tricky(fields: Str) -> BrowserTab {
-  open_saved("/?level=tricky&no=1", saved_tricky(fields))
+  desk.open("/?level=tricky&no=1", saved: saved_tricky(fields))
 }
 
 test "a game from before there were looks can spend its last peek on one, unless it's given up" {
@@ -87,7 +88,7 @@ test "a game from before there were looks can spend its last peek on one, unless
   tab.type("Try it on", "1234")
   expect purse(tab) == "22 spent, 1 peek left" and on_sale(tab).size == 2
   if each(false, true) {
-    pick(tab, ["Give up", "Break them"])
+    click_each(tab, ["Give up", "Break them"])
     expect on_sale(tab) == [] and purse(tab) == "22 spent, 1 peek left"
   } else {
     tab.click("Look at 1234 after step 1")
@@ -133,11 +134,11 @@ test "beside a look, a recipe has the same value, another, or too few steps to t
   tab.click("Add reverse")
   expect tab.texts(css(".mark")) == ["A different route: yours has 5995"]
   expect tab.texts(css(".advice")) == ["It fits 0 of your 1 clue."]
-  pick(tab, ["Clear", "Multiply halves", "Double"])
+  click_each(tab, ["Clear", "Multiply halves", "Double"])
   expect tab.texts(css(".mark")) == ["Yours has the same value"]
   expect tab.texts(css(".known-turn")) == ["0109 → 0109", "0907 → 0109"]
   expect tab.texts(css(".turn-count")) == ["0 of 2 known turns right"]
-  pick(tab, ["Subtract reverse", "Add reverse"])
+  click_each(tab, ["Subtract reverse", "Add reverse"])
   expect tab.texts(css(".turn-count")) == ["2 of 2 known turns right"]
   expect tab.texts(css(".mark")) == ["Yours has the same value"]
   expect tab.texts(css(".advice")) == ["It fits every clue so far."]
@@ -150,7 +151,7 @@ const may_win = "It fits every clue so far by a different route, and may still w
 test "a different route is never shown as a mistake, and can win" {
   tab = open_tab("/?level=tricky&no=358")
   feed(tab, "1968")
-  pick(tab, ["Look at 1968 after step 1", "Add reverse", "Subtract reverse"])
+  click_each(tab, ["Look at 1968 after step 1", "Add reverse", "Subtract reverse"])
   expect tab.texts(css(".seen")) == ["1968 after step 1 is 8691"]
   expect tab.texts(css(".mark")) == ["A different route: yours has 0659"]
   expect tab.texts(css(".fit")) == ["Fits"] and tab.count(css(".bad")) == 0
@@ -169,7 +170,7 @@ test "looks don't change a wrong guess's report, and a recipe that's ruled out c
     tab.click("Look at {typed} after step 1")
   }
 
-  pick(tab, ["Rotate", "Digit gaps", "Nudge digits"])
+  click_each(tab, ["Rotate", "Digit gaps", "Nudge digits"])
   expect tab.texts(css(".advice")) == [may_win]
   tab.click("Guess this recipe")
   expect tab.texts(css(".advice")) == ["You've ruled this one out."]

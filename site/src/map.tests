@@ -1,6 +1,6 @@
-import test_tabs { BoundingBox, BrowserTab, css, open_blank_tab, wait }
-import ./player { games_key, pick }
-import ./screens { Screen, is_within }
+import test_tabs { BoundingBox, BrowserTab, css, wait }
+import ./player { click_each }
+import ./screens { Screen, desk, is_within, phone }
 
 with test_tabs
 
@@ -13,23 +13,15 @@ const lettered: List<(Str, Text)> = [
   ("E", "0387 → 5136 → 3595 → 3207 → 2428 → 5275"),
 ]
 
-fn open_map(is_phone: Bool = false) -> BrowserTab {
-  tab = open_blank_tab()
-  if is_phone {
-    tab.add_touch_screen()
-    tab.resize(390, 800)
-  }
-
-  tab.store(:local, games_key, solved_game)
-  tab.visit("/?level=fiendish&no=81")
-  tab
+fn open_map(screen: Screen) -> BrowserTab {
+  screen.open("/?level=fiendish&no=81", saved: solved_game)
 }
 
 fn home(label: Str) -> Text { css(".home text", text: label) }
 
 test "pointing at a loop's letter shows its numbers, from the smallest" {
   set_time_limit(120s)
-  tab = open_map()
+  tab = open_map(desk)
   for (name, numbers) in lettered {
     for elsewhere in [home("0000"), css(".key")] {
       tab.hover(home(name))
@@ -42,7 +34,7 @@ test "pointing at a loop's letter shows its numbers, from the smallest" {
 
 test "tapping a letter shows its numbers beside it, within a phone's screen, until the next tap" {
   set_time_limit(120s)
-  tab = open_map(is_phone: true)
+  tab = open_map(phone)
   for (name, numbers) in lettered {
     tab.tap(home(name))
     wait(1s)
@@ -59,7 +51,7 @@ test "tapping a letter shows its numbers beside it, within a phone's screen, unt
 }
 
 test "a finger needn't land on the letter exactly" {
-  tab = open_map(is_phone: true)
+  tab = open_map(phone)
   (map, target) = (tab.bounding_box(css(".layers")), tab.bounding_box(home("D")))
   tab.finger_down(css(".layers"), target.x - map.x - 10.0, target.y - map.y + target.height / 2.0)
   tab.finger_up()
@@ -68,7 +60,7 @@ test "a finger needn't land on the letter exactly" {
 
 test "the keyboard's sight shows a loop's numbers as it crosses the letter" {
   set_time_limit(120s)
-  tab = open_map()
+  tab = open_map(desk)
 
   // A loop's first number is on the right of its letter.
   tab.type("Follow a number", "1163")
@@ -81,7 +73,7 @@ test "the keyboard's sight shows a loop's numbers as it crosses the letter" {
 
 test "no loop's middle covers the label of the number that's followed" {
   set_time_limit(120s)
-  tab = open_map(is_phone: each(false, true))
+  tab = open_map(each(desk, phone))
   for number in ["0541", "4254", "1163", "0000"] {
     tab.type("Follow a number", number)
     expect tab.texts(css(".route text")) == [number]
@@ -104,18 +96,17 @@ fn expect_readable_label(tab: BrowserTab, number: Str) {
 
 test "a followed number's label can be read on a phone, without zooming" {
   set_time_limit(120s)
-  screen = each(Screen { width: 390, height: 800 }, Screen { width: 320, height: 700 })
+  screen = each(phone, Screen { width: 320, height: 700 })
   tab = screen.open("/?level=fiendish&no=81")
-  pick(tab, ["Multiply halves", "Digit gaps", "Swap halves", "Add digit sum", "Guess this recipe"])
+  click_each(tab, [
+    "Multiply halves", "Digit gaps", "Swap halves", "Add digit sum", "Guess this recipe",
+  ])
   for number in ["0541", "4254"] { expect_readable_label(tab, number) }
 }
 
 test "in any window from 320 wide, a label is readable, grows with the map, and is near its dot" {
   set_time_limit(120s)
-  tab = Screen { width: 320, height: 700, is_touch: false }.open(
-    "/?level=fiendish&no=81",
-    saved: solved_game,
-  )
+  tab = open_map(Screen { width: 320, height: 700, is_touch: false })
 
   // The map is narrow again at 961, where the readings move to its side.
   tab.resize(each(320, 480, 640, 961, 1280), 700)
@@ -136,7 +127,7 @@ test "in any window from 320 wide, a label is readable, grows with the map, and 
 
 test "a label keeps its size as a phone is turned, and grows once the map is zoomed well in" {
   set_time_limit(120s)
-  tab = open_map(is_phone: true)
+  tab = open_map(phone)
   for (across, down) in [(568, 320), (320, 568)] {
     tab.resize(across, down)
     expect 11.0 <= label_type(tab) <= 12.0

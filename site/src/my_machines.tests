@@ -1,8 +1,6 @@
 import test_tabs { BrowserTab, css, open_tab, wait }
-import ./player {
-  feed, games_key, listed, open_list, open_saved, pick, solve_warm_up, wait_for_list,
-}
-import ./screens { Screen, is_within }
+import ./player { click_each, feed, games_key, listed, open_list, solve_warm_up, wait_for_list }
+import ./screens { Screen, desk, is_within }
 
 with test_tabs
 
@@ -31,17 +29,17 @@ test "a solved warm-up has its coins, its stars and its main loop" {
 test "lines go by level and number, and choosing one opens its machine" {
   set_time_limit(120s)
   tab = open_tab("/?level=tricky&no=10")
-  pick(tab, ["Double", "Add start", "Digit gaps", guess])
+  click_each(tab, ["Double", "Add start", "Digit gaps", guess])
 
   tab.visit("/?level=tricky&no=9")
   feed(tab, "1234")
-  pick(tab, ["Peek at 1234", "Look at 1234 after step 1"])
-  pick(tab, ["Halve", "Add digit sum", "Take from 9999", guess])
+  click_each(tab, ["Peek at 1234", "Look at 1234 after step 1"])
+  click_each(tab, ["Halve", "Add digit sum", "Take from 9999", guess])
 
   tab.visit("/?level=gentle&no=1")
   feed(tab, "1234")
   tab.type("Try it on", "7291")
-  pick(tab, ["Look at 7291 after step 1", "Subtract reverse", "Rotate", guess])
+  click_each(tab, ["Look at 7291 after step 1", "Subtract reverse", "Rotate", guess])
 
   open_list(tab)
   expect listed(tab) == [
@@ -58,7 +56,7 @@ test "lines go by level and number, and choosing one opens its machine" {
 
 test "of two loops that tie, the line has the one with the smallest number" {
   tab = open_tab("/?level=tricky&no=132")
-  pick(tab, ["Add digit sum", "Take from 9999", "Add start", guess])
+  click_each(tab, ["Add digit sum", "Take from 9999", "Add start", guess])
   open_list(tab)
   expect listed(tab)[1..]
     == ["Tricky No. 132 | 0 spent | 3 of 3 stars | 9966 → 9969, where 2,222 settle"]
@@ -75,12 +73,12 @@ test "a main loop is sealed until giving up, and the guess after that solves it 
   ]
 
   // Choosing the machine that's already open closes the list too.
-  pick(tab, ["Fiendish No. 2", "Give up", "Break them"])
+  click_each(tab, ["Fiendish No. 2", "Give up", "Break them"])
   open_list(tab)
   expect listed(tab)
     == ["0 solved · 0 stars", "Fiendish No. 2 | 1 spent | Unsolved | 0000, where 7,217 settle"]
 
-  pick(tab, ["Close", guess])
+  click_each(tab, ["Close", guess])
   open_list(tab)
   expect listed(tab)
     == ["1 solved · 0 stars", "Fiendish No. 2 | 1 spent | 0 of 3 stars | 0000, where 7,217 settle"]
@@ -91,7 +89,7 @@ test "games that start afresh aren't listed, and the list leaves the saved text 
     + `"tricky-1":{"game":{"fed":[1,2,3,4],"peeked":[1,2,3,4]}},`
     + `"gentle-3":{"game":{"fed":[1234],"answer":["gaps","flip"]}}}`
   key = each(games_key, "progress")
-  tab = open_saved("/", text, key: key)
+  tab = desk.open("/", saved: text, key: key)
   keys = tab.stored_keys(:local)
   open_list(tab)
   expect listed(tab)
@@ -109,7 +107,7 @@ test "an open list gains another tab's win, and fits a phone" {
   open_list(tab)
   expect says_nothing_played(tab)
 
-  pick(open_tab("/?level=tricky&no=82"), ["Halve", "Add start", "Add reverse", guess])
+  click_each(open_tab("/?level=tricky&no=82"), ["Halve", "Add start", "Add reverse", guess])
   wait_for_list(tab)
   expect listed(tab) == [
     "1 solved · 3 stars",
@@ -127,7 +125,7 @@ test "a line agrees with its machine's page about a saved game that isn't all tr
     `{"fed":[1],"looked":[{"number":2,"place":1}],"answer":["take_reverse","rotate"]}`,
   )
 
-  tab = open_saved("/?level=gentle&no=1", "\{\"gentle-1\":\{\"game\":{game}}}")
+  tab = desk.open("/?level=gentle&no=1", saved: "\{\"gentle-1\":\{\"game\":{game}}}")
   (spent, is_solved) = (tab.texts(css(".spent"))[0], tab.is_visible("You worked it out"))
   stars = if is_solved { tab.name_of(css(".stars")) } else { "Unsolved" }
   open_list(tab)
@@ -136,7 +134,7 @@ test "a line agrees with its machine's page about a saved game that isn't all tr
 }
 
 test "an open list loses a line that's no longer saved, or whose only move was a false win" {
-  tab = open_saved("/", many_wins(1))
+  tab = desk.open("/", saved: many_wins(1))
   open_list(tab)
   expect listed(tab).size == 2
   tab.store(:local, games_key, each(`{}`, `{"gentle-1":{"game":{"answer":["rotate"]}}}`))
@@ -152,7 +150,7 @@ fn many_wins(count: Size) -> Text {
 
 test "a long list is all counted, and scrolls to its last line" {
   set_time_limit(120s)
-  tab = open_saved("/", many_wins(160))
+  tab = desk.open("/", saved: many_wins(160))
   tab.resize(each(390, 1280), 800)
   open_list(tab)
   expect tab.texts(css(".totals")) == ["160 solved · 480 stars"]
@@ -165,7 +163,7 @@ test "a long list is all counted, and scrolls to its last line" {
 }
 
 test "games are checked only while the list is open, and only once" {
-  tab = open_saved("/", many_wins(2))
+  tab = desk.open("/", saved: many_wins(2))
   feed(tab, "1")
   wait(1s)
   tab.click("My machines")
@@ -212,7 +210,7 @@ test "a phone held sideways shows each line whole" {
   (width, height) = each((802, 293), (740, 280), (568, 260))
   screen = Screen { width, height }
   tab = screen.open("/?level=gentle&no=1")
-  pick(tab, ["Subtract reverse", "Rotate", guess, "Next machine"])
+  click_each(tab, ["Subtract reverse", "Rotate", guess, "Next machine"])
   feed(tab, "1234")
   open_list(tab)
   expect listed(tab)[1..] == [
@@ -227,7 +225,7 @@ test "a window zoomed to 400% shows a line whole, and a smaller one shows each p
   set_time_limit(120s)
   zoomed = Screen { width: 480, height: 235, is_touch: false }
   tab = zoomed.open("/?level=tricky&no=59")
-  pick(tab, ["Digit gaps", "Double", "Subtract reverse", guess])
+  click_each(tab, ["Digit gaps", "Double", "Subtract reverse", guess])
   open_list(tab)
   expect listed(tab) == [
     "1 solved · 3 stars",
@@ -290,7 +288,7 @@ test "a win that couldn't be saved is listed until a reload" {
   tab = open_tab("/?level=gentle&no=1")
   tab.set_storage_full(true)
   feed(tab, "1234")
-  pick(tab, ["Subtract reverse", "Rotate", guess])
+  click_each(tab, ["Subtract reverse", "Rotate", guess])
   open_list(tab)
   expect listed(tab) == [
     "1 solved · 3 stars",
@@ -306,7 +304,7 @@ test "a main loop is written alike in the legend, on the map and in the list" {
   set_time_limit(120s)
   cycle: Text = "0090 → 1089 → 7273 → 2287 → 0909 → 0999 → 9910 → 3277 → 5005"
   tab = open_tab("/?level=tricky&no=59")
-  pick(tab, ["Digit gaps", "Double", "Subtract reverse", guess])
+  click_each(tab, ["Digit gaps", "Double", "Subtract reverse", guess])
   expect tab.texts(css(".legend .letter")) == ["A", "B"]
   expect tab.texts(css(".legend .cycle")) == ["0000", cycle]
   expect tab.texts(css(".legend small"))

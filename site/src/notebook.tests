@@ -1,5 +1,5 @@
 import test_tabs { BrowserTab, css, open_tab }
-import ./player { feed, pick }
+import ./player { click_each, feed }
 import ./screens { Screen }
 
 with test_tabs
@@ -79,7 +79,7 @@ test "a narrow phone shows all of each line at once, and still sorts them" {
   set_time_limit(120s)
   tab = Screen { width: 320, height: 700 }.open("/?level=gentle&no=8")
   for typed in ["1234", "0907"] { feed(tab, typed) }
-  pick(tab, ["Peek at 1234", "Multiply halves", "Double"])
+  click_each(tab, ["Peek at 1234", "Multiply halves", "Double"])
   expect tab.texts(css(".entries td"))
     == ["0907", "8", "A", "Peek", "3 turns", "1234", "5", "A", "→ 3087", "Gives 0816"]
   expect not tab.overflows_horizontally(css("html, .entries, .entries td"))

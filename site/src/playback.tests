@@ -1,5 +1,5 @@
 import test_tabs { BrowserTab, css, open_tab, wait }
-import ./player { solve_warm_up }
+import ./player { count_dots, solve_warm_up }
 
 with test_tabs
 
@@ -25,13 +25,7 @@ test "the slider counts the numbers that are home" {
 test "after one turn, the drops stand on the 55 numbers that are left" {
   tab = solved_tab()
   tab.type("Turns taken", "1")
-  var dots = 0
-  for position in 1..=tab.count(css(".tide path")) {
-    path = tab.attribute(css(".tide path:nth-of-type({position})"), "d") else ""
-    dots += path.bytes.count(byte => byte == 'M')
-  }
-
-  expect dots == 55
+  expect count_dots(tab, ".tide path") == 55
 }
 
 test "the flow plays, pauses, and ends on the whole map again" {

@@ -1,15 +1,7 @@
-// What a player does, for the page tests to share.
-import test_tabs { BrowserTab, becomes_true, css, open_blank_tab }
+// What a player does and sees, for the page tests to share.
+import test_tabs { BrowserTab, becomes_true, css }
 
 pub const games_key = "where-the-digits-settle/progress"
-
-// Opens a machine with this text in storage, which an old version or a person could have written.
-pub fn open_saved(address: Str, text: Str, key: Str = games_key) -> BrowserTab {
-  tab = open_blank_tab()
-  tab.store(:local, key, text)
-  tab.visit(address)
-  tab
-}
 
 pub const solved_gentle = `"gentle-1":{"game":{"fed":[1234],"answer":["take_reverse","rotate"]}}`
 
@@ -18,12 +10,12 @@ pub fn feed(tab: BrowserTab, typed: Str) {
   tab.click("Feed it")
 }
 
-pub fn pick(tab: BrowserTab, steps: [Str]) {
-  for step in steps { tab.click(step) }
+pub fn click_each(tab: BrowserTab, labels: [Str]) {
+  for label in labels { tab.click(label) }
 }
 
 pub fn solve_warm_up(tab: BrowserTab) {
-  pick(tab, ["Sort down", "Subtract reverse"])
+  click_each(tab, ["Sort down", "Subtract reverse"])
   tab.click("Guess this recipe")
 }
 
@@ -52,4 +44,15 @@ pub fn listed(tab: BrowserTab) -> List<Text> {
   }
 
   found
+}
+
+// The dots on the map's paths that match `siblings`, or on the one that's `inside` each of those.
+pub fn count_dots(tab: BrowserTab, siblings: Str, inside: Str = "") -> Int {
+  var dots = 0
+  for position in 1..=tab.count(css(siblings)) {
+    path = tab.attribute(css(":nth-child({position} of {siblings}) {inside}"), "d") else ""
+    dots += path.bytes.count(byte => byte == 'M')
+  }
+
+  dots
 }

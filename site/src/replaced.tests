@@ -1,5 +1,6 @@
 import test_tabs { BrowserTab, css, open_tab }
-import ./player { feed, games_key, open_saved, pick, solved_gentle }
+import ./player { click_each, feed, games_key, solved_gentle }
+import ./screens { desk }
 
 with test_tabs
 
@@ -21,7 +22,7 @@ fn expect_afresh(tab: BrowserTab) {
 }
 
 test "a win against the old secret starts afresh, and a win elsewhere is kept" {
-  tab = open_saved("/?level=gentle&no=1", "\{{won_fiendish},{solved_gentle}}")
+  tab = desk.open("/?level=gentle&no=1", saved: "\{{won_fiendish},{solved_gentle}}")
   expect tab.is_visible("You worked it out") and tab.texts(css(".spent")) == ["1 spent"]
   expect not says_replaced(tab)
 
@@ -36,13 +37,13 @@ test "a win against the old secret starts afresh, and a win elsewhere is kept" {
 }
 
 test "a game that was given up starts afresh, under either name and after a move elsewhere" {
-  tab = open_saved("/", "\{{given_up_tricky}}", key: each(games_key, "progress"))
+  tab = desk.open("/", saved: "\{{given_up_tricky}}", key: each(games_key, "progress"))
   if each(false, true) { feed(tab, "3524") }
   tab.visit("/?level=tricky&no=82")
   expect_afresh(tab)
   expect says_replaced(tab)
 
-  pick(tab, ["Halve", "Add start", "Add reverse", "Guess this recipe"])
+  click_each(tab, ["Halve", "Add start", "Add reverse", "Guess this recipe"])
   tab.reload()
   expect tab.is_visible("You worked it out") and tab.count(css(".earned")) == 3
 }
@@ -50,19 +51,19 @@ test "a game that was given up starts afresh, under either name and after a move
 test "a player who had no game on a replaced machine isn't told of it" {
   tab = open_tab("/?level=tricky&no=82")
   expect not says_replaced(tab)
-  pick(tab, ["Give up", "Break them"])
+  click_each(tab, ["Give up", "Break them"])
   tab.reload()
   expect not says_replaced(tab) and tab.count(css(".step")) == 3
 }
 
 test "the line stays until that machine is fed or has a step picked, and then stays away" {
-  tab = open_saved("/?level=fiendish&no=28", "\{{won_fiendish},{given_up_tricky}}")
+  tab = desk.open("/?level=fiendish&no=28", saved: "\{{won_fiendish},{given_up_tricky}}")
   feed(tab, "not a number")
-  pick(tab, ["Give up", "Break them", "Clear"])
+  click_each(tab, ["Give up", "Break them", "Clear"])
   tab.reload()
   expect says_replaced(tab)
 
-  pick(tab, ["Double", "Clear"])
+  click_each(tab, ["Double", "Clear"])
   tab.reload()
   expect not says_replaced(tab)
   tab.visit("/?level=tricky&no=82")
@@ -72,7 +73,7 @@ test "the line stays until that machine is fed or has a step picked, and then st
 test "the machines on either side of a replaced one keep their games" {
   (level, serial) = each(("tricky", 81), ("tricky", 83), ("fiendish", 29), ("fiendish", 82))
   text = "\{\"{level}-{serial}\":" + `{"game":{"fed":[12]}}}`
-  tab = open_saved("/?level={level}&no={serial}", text)
+  tab = desk.open("/?level={level}&no={serial}", saved: text)
   expect tab.texts(css(".fed")) == ["0012"] and not says_replaced(tab)
 }
 

@@ -2,7 +2,7 @@
 // The machine is Gentle No. 2, which sorts up and subtracts the reverse, and whose par is 15.
 import random
 import test_tabs { BrowserTab, css, open_tab }
-import ./player { feed, listed, open_list, pick, wait_for_list }
+import ./player { click_each, feed, listed, open_list, wait_for_list }
 
 with test_tabs
 
@@ -76,7 +76,7 @@ fn make_move(tab: BrowserTab, edit model: Model, move: Move) {
     }
     :guess(attempt) => {
       if not tab.is_disabled("Clear") { tab.click("Clear") }
-      pick(tab, attempt.tiles.split(',').list())
+      click_each(tab, attempt.tiles.split(',').list())
       model.bench = attempt.tiles
       expect tab.is_disabled("Guess this recipe") == model.wrong.has(attempt.effect)
       if model.wrong.has(attempt.effect) { return }

@@ -5,12 +5,17 @@ import ./player { games_key }
 // A desk's window has scroll bars, which take some of its room.
 pub data Screen { width: Int, height: Int, is_touch: Bool = true }
 
-// Opens a machine on this screen, with `saved` as the text of the saved games.
-pub fn Screen.open(self, address: Str, saved: Str? = none) -> BrowserTab {
+// `desk` is the window that `open_tab` gives.
+pub const desk = Screen { width: 1280, height: 800, is_touch: false }
+pub const phone = Screen { width: 390, height: 800 }
+
+// Opens a machine on this screen. `saved` is the text of the saved games, which an old version or a
+// person could have written.
+pub fn Screen.open(self, address: Str, saved: Str? = none, key: Str = games_key) -> BrowserTab {
   tab = open_blank_tab()
   if @is_touch { tab.add_touch_screen() }
   tab.resize(@width, @height)
-  tab.store(:local, games_key, saved)
+  tab.store(:local, key, saved)
   tab.visit(address)
   tab
 }

@@ -1,5 +1,6 @@
 import test_tabs { BrowserTab, css, open_blank_tab, open_tab }
-import ./player { games_key, open_saved, pick, solved_gentle }
+import ./player { click_each, games_key, solved_gentle }
+import ./screens { desk }
 
 with test_tabs
 
@@ -36,7 +37,7 @@ test "two machines whose clues agree look just the same, until a peek" {
 
   for tab in [one, other] {
     for typed in ["1018", "1003"] { player.feed(tab, typed) }
-    pick(tab, ["Add start", "Subtract reverse"])
+    click_each(tab, ["Add start", "Subtract reverse"])
   }
 
   expect all_that_shows(one) == all_that_shows(other)
@@ -57,7 +58,7 @@ test "a damaged game starts afresh, and the others are kept" {
   )
 
   text = "\{\"warm_up-1\":{damaged},{solved_gentle}}"
-  tab = open_saved("/?level=gentle&no=1", text)
+  tab = desk.open("/?level=gentle&no=1", saved: text)
   expect tab.is_visible("You worked it out") and tab.texts(css(".spent")) == ["1 spent"]
 
   tab.click("Warm-up")
@@ -72,7 +73,7 @@ test "a damaged game starts afresh, and the others are kept" {
 
 test "text that holds no games is set aside, and play goes on" {
   text = each(`{"gentle-1":{"ga`, "[1]")
-  tab = open_saved("/", text)
+  tab = desk.open("/", saved: text)
   player.feed(tab, "3524")
   tab.reload()
   expect tab.texts(css(".fed")) == ["3524"] and tab.stored(:local, "{games_key}.unread") == text
@@ -80,14 +81,14 @@ test "text that holds no games is set aside, and play goes on" {
 
 test "a saved win is believed only if its recipe is right" {
   text = `{"tricky-1":{"game":{"fed":[1234],"peeked":[1234],"answer":["double"]}}}`
-  tab = open_saved("/?level=tricky&no=1", text)
+  tab = desk.open("/?level=tricky&no=1", saved: text)
   expect tab.count(css(".solved")) == 0
   expect tab.texts(css(".works li")) == ["sealed", "sealed", "sealed"]
 
   // The notebook is kept, and the game can still be played and won.
   player.feed(tab, "1")
   expect tab.texts(css(".fed")) == ["0001", "1234"] and tab.texts(css(".spent")) == ["12 spent"]
-  pick(tab, ["Halve", "Rotate", "Add reverse", "Guess this recipe"])
+  click_each(tab, ["Halve", "Rotate", "Add reverse", "Guess this recipe"])
   tab.reload()
   expect tab.is_visible("You worked it out") and tab.count(css(".twin")) == 0
 }
@@ -100,7 +101,7 @@ test "a false win from another tab isn't believed either" {
 
 test "a right recipe that was saved as a wrong guess can still win" {
   text = `{"warm_up-1":{"game":{"misses":[["take_reverse"],["sort_down","take_reverse"]]}}}`
-  tab = open_saved("/", text)
+  tab = desk.open("/", saved: text)
   expect tab.texts(css(".spent")) == ["5 spent"] and tab.is_visible("Feed 5864")
   player.solve_warm_up(tab)
   expect tab.is_visible("You worked it out")
@@ -108,7 +109,7 @@ test "a right recipe that was saved as a wrong guess can still win" {
 
 test "a saved recipe keeps only the steps on offer, once each" {
   text = `{"warm_up-1":{"draft":["sort_down","double","sort_down","take_reverse"]}}`
-  tab = open_saved("/", text)
+  tab = desk.open("/", saved: text)
   expect tab.texts(css(".step b")) == ["Sort down", "Subtract reverse"]
   tab.click("Guess this recipe")
   expect tab.is_visible("You worked it out") and tab.count(css(".twin")) == 0
@@ -130,7 +131,7 @@ test "a game can be played to its end when nothing can be saved" {
   tab = open_tab("/")
   tab.set_storage_full(true)
   player.feed(tab, "3524")
-  pick(tab, ["Give up", "Break them"])
+  click_each(tab, ["Give up", "Break them"])
   expect tab.texts(css(".step b")) == ["Sort down", "Subtract reverse"]
   tab.click("Guess this recipe")
   expect tab.is_visible("Seals broken") and tab.texts(css(".spent")) == ["1 spent"]
@@ -150,8 +151,8 @@ test "the page saves only under its own name" {
   set_time_limit(120s)
   tab = open_tab("/")
   player.feed(tab, "3524")
-  pick(tab, ["Peek at 3524", "Add reverse", "Guess this recipe", "Give up", "Break them"])
-  pick(tab, ["Guess this recipe", "Next machine"])
+  click_each(tab, ["Peek at 3524", "Add reverse", "Guess this recipe", "Give up", "Break them"])
+  click_each(tab, ["Guess this recipe", "Next machine"])
   tab.run_random_steps(20)
 
   // Stet keeps a few things of its own there.

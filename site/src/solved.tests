@@ -1,30 +1,7 @@
-import test_tabs { BrowserTab, css, open_tab }
-import ./player { feed, pick, solve_warm_up }
+import test_tabs { css, open_tab }
+import ./player { click_each, count_dots, feed, solve_warm_up }
 
 with test_tabs
-
-// Counts the dots that the map draws in one loop's color.
-fn dots_of(tab: BrowserTab, color: Str) -> Int {
-  var dots = 0
-  for position in 1..=tab.count(css(".band")) {
-    band = "g.band:nth-of-type({position}).{color}"
-    if tab.count(css(band)) == 0 { continue }
-    dots += (tab.attribute(css("{band} .dots"), "d") else "").bytes.count(byte => byte == 'M')
-  }
-
-  dots
-}
-
-fn drops_of(tab: BrowserTab, color: Str) -> Int {
-  var drops = 0
-  for position in 1..=tab.count(css(".tide path")) {
-    path = css(".tide path:nth-of-type({position}).{color}")
-    if tab.count(path) == 0 { continue }
-    drops += (tab.attribute(path, "d") else "").bytes.count(byte => byte == 'M')
-  }
-
-  drops
-}
 
 test "solving unfolds a map with a dot for every number" {
   tab = open_tab("/")
@@ -35,7 +12,8 @@ test "solving unfolds a map with a dot for every number" {
   expect tab.texts(css(".works li")) == ["Sort down", "Subtract reverse"]
   expect tab.texts(css(".home.loop-0")) == ["6174"] and tab.texts(css(".home.loop-1")) == ["0000"]
 
-  expect dots_of(tab, "loop-0") == 9990 and dots_of(tab, "loop-1") == 10
+  expect count_dots(tab, ".band.loop-0", inside: ".dots") == 9990
+  expect count_dots(tab, ".band.loop-1", inside: ".dots") == 10
   tab.reload()
   expect tab.count(css(".basins")) == 1
   tab.click("Next machine")
@@ -46,7 +24,7 @@ test "the legend counts each basin, and keeps the letters that the player saw" {
   // The loops and their sizes come from a program in Python.
   tab = open_tab("/?level=gentle&no=2")
   feed(tab, "2737")
-  pick(tab, ["Sort up", "Subtract reverse", "Guess this recipe"])
+  click_each(tab, ["Sort up", "Subtract reverse", "Guess this recipe"])
   expect tab.texts(css(".cycle"))
     == ["1558 → 3007 → 2737 → 4645 → 7912", "0000", "0469 → 0829", "1738 → 2647 → 4825 → 3916"]
   expect tab.texts(css(".legend small")) == [
@@ -56,14 +34,15 @@ test "the legend counts each basin, and keeps the letters that the player saw" {
     "6,004 numbers · not in your notebook",
   ]
 
-  expect [0, 1, 2, 3].map(index => dots_of(tab, "loop-{index}")) == [2486, 10, 1500, 6004]
+  expect [0, 1, 2, 3].map(index => count_dots(tab, ".band.loop-{index}", inside: ".dots"))
+    == [2486, 10, 1500, 6004]
   expect (tab.attribute(css(".loop-2 .share"), "style") else "").contains("width: 15%")
 
   // On the map, a loop has the same letter, and once all are home, a drop on each of its numbers.
   expect [0, 1, 2, 3].flat_map(index => tab.texts(css(".home.loop-{index}")))
     == ["A", "0000", "C", "D"]
   tab.type("Turns taken", tab.attribute("Turns taken", "max") else "")
-  expect [0, 1, 2, 3].map(index => drops_of(tab, "loop-{index}")) == [5, 1, 2, 4]
+  expect [0, 1, 2, 3].map(index => count_dots(tab, ".tide path.loop-{index}")) == [5, 1, 2, 4]
 
   tab.click("Next machine")
   expect tab.address() == "/?level=gentle&no=3"
@@ -72,7 +51,7 @@ test "the legend counts each basin, and keeps the letters that the player saw" {
 test "a recipe that's written differently wins, and is shown beside the secret" {
   // Sorting undoes the swap.
   tab = open_tab("/?level=gentle&no=2")
-  pick(tab, ["Swap halves", "Sort up", "Subtract reverse", "Guess this recipe"])
+  click_each(tab, ["Swap halves", "Sort up", "Subtract reverse", "Guess this recipe"])
   expect tab.texts(css(".works li")) == ["Sort up", "Subtract reverse"]
   expect tab.has_text(css(".twin"), "Yours was Swap halves, Sort up, Subtract reverse, which")
 }
@@ -80,7 +59,7 @@ test "a recipe that's written differently wins, and is shown beside the secret" 
 test "no loop is hidden behind a zoom button on a phone" {
   tab = open_tab("/?level=gentle&no=8")
   tab.resize(360, 740)
-  pick(tab, ["Sort down", "Subtract start", "Guess this recipe"])
+  click_each(tab, ["Sort down", "Subtract start", "Guess this recipe"])
   for home in tab.bounding_boxes(css(".home")) {
     for button in tab.bounding_boxes(css(".sky button")) { expect not home.overlaps(button) }
   }
