@@ -1,5 +1,6 @@
 import test_tabs { css, open_tab }
-import ./player { click_each, feed, games_key, listed, open_list, solve_warm_up }
+import ./player { click_each, feed, listed, open_list, solve_warm_up }
+import ./saved_text { games_key }
 
 with test_tabs
 

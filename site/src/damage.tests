@@ -1,18 +1,18 @@
-import json
 import random
 import test_tabs { BrowserTab, css, open_tab }
-import ./player { feed, games_key, listed, open_list, solved_gentle }
+import ./player { feed, listed, open_list }
+import ./saved_text { Save, game_save, games_key, saves_in, solved_gentle, text_of }
 import ./screens { desk }
 
 with test_tabs
 
-const fed_twice = `"warm_up-1":{"game":{"fed":[1,1]}}`
+const fed_twice = game_save("warm_up-1", `{"fed":[1,1]}`)
 const cut_short = `{"gentle-1":{"ga`
 
 fn warns(tab: BrowserTab) -> Bool { tab.has_text(css("body"), "couldn't be read") }
 
 test "a game that can't be read is reported on another machine, until that's dismissed" {
-  tab = desk.open("/?level=gentle&no=1", saved: "\{{solved_gentle},{fed_twice}}")
+  tab = desk.open("/?level=gentle&no=1", saved: text_of([solved_gentle, fed_twice]))
   expect tab.is_visible("You worked it out")
   expect tab.has_text(css("body"), "A saved game couldn't be read")
 
@@ -41,7 +41,7 @@ test "nothing is reported on a first visit, or when all the games can be read" {
 
 test "a report outlasts moves and reloads until it's dismissed, in every tab" {
   key = each(games_key, "progress")
-  tab = desk.open("/", saved: each(cut_short, "\{{fed_twice}}"), key: key)
+  tab = desk.open("/", saved: each(cut_short, text_of([fed_twice])), key: key)
   other = open_tab("/?level=gentle&no=2")
   feed(tab, "3524")
   feed(other, "1")
@@ -56,7 +56,7 @@ test "a report outlasts moves and reloads until it's dismissed, in every tab" {
 }
 
 test "dismissing changes no saved game, and a move doesn't bring the report back" {
-  (text, key) = (each(cut_short, "\{{fed_twice}}"), each(games_key, "progress"))
+  (text, key) = (each(cut_short, text_of([fed_twice])), each(games_key, "progress"))
   tab = desk.open("/", saved: text, key: key)
   tab.click("Dismiss")
   tab.reload()
@@ -67,9 +67,9 @@ test "dismissing changes no saved game, and a move doesn't bring the report back
 }
 
 test "a dismissal covers the same damage beside other games, and no new damage" {
-  tab = desk.open("/", saved: "\{{fed_twice}}")
+  tab = desk.open("/", saved: text_of([fed_twice]))
   tab.click("Dismiss")
-  tab.store(:local, games_key, "\{{solved_gentle},{fed_twice}}")
+  tab.store(:local, games_key, text_of([solved_gentle, fed_twice]))
   expect not warns(tab)
 
   tab.store(:local, games_key, `{"gentle-2":7}`)
@@ -90,7 +90,7 @@ test "losing the games that were saved since a dismissal is new damage, though i
 test "damage that a tab first meets as it saves is reported" {
   tab = open_tab("/")
   feed(tab, "1")
-  tab.store(:local, games_key, "\{{fed_twice}}", is_heard: false)
+  tab.store(:local, games_key, text_of([fed_twice]), is_heard: false)
   feed(tab, "2")
   expect tab.texts(css(".fed")) == ["0002"] and warns(tab)
 }
@@ -105,20 +105,21 @@ test "a report can be dismissed when nothing can be saved" {
 }
 
 test "what another page saved as progress isn't taken for a damaged game" {
-  text = each(`{"chapter":3}`, "chapter 3", "[1]", "\{\"chapter\":3,{solved_gentle}}")
+  chapter = Save { name: "chapter", progress: "3" }
+  text = each(text_of([chapter]), "chapter 3", "[1]", text_of([chapter, solved_gentle]))
   expect not warns(desk.open("/", saved: text, key: "progress"))
 }
 
 test "damage under the earlier name isn't reported once the games are read from the new one" {
-  tab = desk.open("/", saved: "\{{solved_gentle}}")
+  tab = desk.open("/", saved: text_of([solved_gentle]))
   tab.store(:local, "progress", cut_short)
   tab.reload()
   expect not warns(tab)
 }
 
 test "a game that's read in spite of a false win or an unknown field isn't reported" {
-  entry = each(`{"game":{"fed":[12],"answer":["double"]}}`, `{"game":{"fed":[12]},"later":1}`)
-  tab = desk.open("/", saved: "\{\"warm_up-1\":{entry}}")
+  progress = each(`{"game":{"fed":[12],"answer":["double"]}}`, `{"game":{"fed":[12]},"later":1}`)
+  tab = desk.open("/", saved: text_of([Save { name: "warm_up-1", progress }]))
   expect tab.texts(css(".fed")) == ["0012"] and not warns(tab)
 }
 
@@ -137,9 +138,10 @@ fn saved_with(harm: Harm, edit rng: random.Rng) -> Text {
   }
 
   victim = played_levels[rng.below(played_levels.size)]
-  entries =
-    played_levels.map(level => "\"{level}-1\":{if level == victim { spoiled } else { "{played}" }}")
-  text = "\{{entries.join(",")}}"
+  text = text_of(played_levels.map(level => Save {
+    name: "{level}-1",
+    progress: if level == victim { spoiled } else { played },
+  }))
 
   // The first name is left whole, or the text under the earlier key could be any page's.
   at = 12 + rng.below(text.size - 12)
@@ -168,15 +170,13 @@ test "whatever the damage, each machine's page warns of it just when a game has 
   expect warnings == (if kept == 3 { 0 } else { 3 })
 }
 
-fn saved_names(tab: BrowserTab) -> List<Text> {
-  text = tab.stored(:local, games_key) else panic("nothing was saved")
-  games = json.try_decode<Map<Text, json.RawJson>>(text) else panic("the text can't be read")
-  games.keys().sorted()
-}
-
 test "one move sets a damaged game aside and deletes a replaced one, and only the report stays" {
-  text = `{"tricky-82":{"game":{"fed":[1]}},"gentle-2":{"game":{"fed":[1,1]}},`
-    + `"gentle-3":{"game":{"fed":[7]}}}`
+  text = text_of([
+    game_save("tricky-82", `{"fed":[1]}`),
+    game_save("gentle-2", `{"fed":[1,1]}`),
+    game_save("gentle-3", `{"fed":[7]}`),
+  ])
+
   tab = desk.open("/?level=tricky&no=82", saved: text)
   expect tab.texts(css(".spent")) == ["0 spent"] and tab.count(css(".note")) == 2
   expect warns(tab) and tab.is_visible("This machine was replaced.")
@@ -185,7 +185,8 @@ test "one move sets a damaged game aside and deletes a replaced one, and only th
   tab.reload()
   expect tab.texts(css(".note p")) == ["A saved game couldn't be read, so it starts afresh."]
   expect tab.count(css(".note")) == 1
-  expect saved_names(tab) == ["gentle-3", "tricky-82-replacement"]
+  expect saves_in(tab.stored(:local, games_key)).map(save => save.name).sorted()
+    == ["gentle-3", "tricky-82-replacement"]
 
   tab.click("Dismiss")
   tab.reload()

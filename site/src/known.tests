@@ -1,6 +1,8 @@
+import json
 import test_tabs { BrowserTab, css, open_tab, wait }
 import ./player { click_each, feed }
 import ./recipe { kaprekar }
+import ./saved_text { game_save, text_of }
 import ./screens { desk }
 
 with test_tabs
@@ -50,8 +52,8 @@ fn one_turn_away(count: Size) -> List<Number> {
 }
 
 fn open_fed(numbers: [Number]) -> BrowserTab {
-  fed = numbers.reversed().map(number => "{number}").join(",")
-  desk.open("/", saved: `{"warm_up-1":{"game":{"fed":[` + fed + "]}}}")
+  game = json.fill(`{"fed":?}`, numbers.reversed())
+  desk.open("/", saved: text_of([game_save("warm_up-1", game)]))
 }
 
 test "more turns than a page of the notebook holds are all listed at once" {

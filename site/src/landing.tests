@@ -1,5 +1,6 @@
 import test_tabs { BrowserTab, css, wait }
-import ./player { click_each, feed, games_key, solved_gentle }
+import ./player { click_each, feed }
+import ./saved_text { games_key, solved_gentle, text_of }
 import ./screens { Screen, desk, is_within, phone }
 
 with test_tabs
@@ -113,7 +114,7 @@ test "whichever button on the bench is pressed, the ring shows near it, and a sl
 
 test "Dismiss and Next machine leave the ring in view too" {
   (saved, name) =
-    each((`{"gentle-2":{"game":5}}`, "Dismiss"), ("\{{solved_gentle}}", "Next machine"))
+    each((`{"gentle-2":{"game":5}}`, "Dismiss"), (text_of([solved_gentle]), "Next machine"))
   tab = desk.open("/?level=gentle&no=1", saved: saved)
   tab.press_in(name, "enter")
   expect not tab.is_visible(name) and tab.is_visible(css(":focus-visible"))

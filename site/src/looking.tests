@@ -1,5 +1,6 @@
 import test_tabs { BrowserTab, css, open_tab }
-import ./player { click_each, feed, games_key }
+import ./player { click_each, feed }
+import ./saved_text { game_save, games_key, text_of }
 import ./screens { desk }
 
 with test_tabs
@@ -64,27 +65,25 @@ test "a look is paid for once, and counts after a reload and in every tab" {
 }
 
 test "a look isn't sold if another tab has ruled it out, even before this one has heard" {
-  (moves, left) = each(
-    (`"looked":[{"number":1234,"place":1}]`, "23 spent, 2 peeks left"),
-    (`"peeked":[1,2,1234]`, "33 spent, 0 peeks left"),
-    (`"has_given_up":true`, "3 spent, 3 peeks left"),
+  (game, left) = each(
+    (`{"fed":[1234,1,2],"looked":[{"number":1234,"place":1}]}`, "23 spent, 2 peeks left"),
+    (`{"fed":[1234,1,2],"peeked":[1,2,1234]}`, "33 spent, 0 peeks left"),
+    (`{"fed":[1234,1,2],"has_given_up":true}`, "3 spent, 3 peeks left"),
   )
 
   tab = open_tab("/?level=tricky&no=1")
   feed(tab, "1234")
-  tab.store(:local, games_key, saved_tricky("\"fed\":[1234,1,2],{moves}"), is_heard: false)
+  tab.store(:local, games_key, text_of([game_save("tricky-1", game)]), is_heard: false)
   tab.click("Look at 1234 after step 1")
   expect purse(tab) == left
 }
 
-fn saved_tricky(fields: Str) -> Text { `{"tricky-1":{"game":{` + fields + "}}}" }
-
-fn open_tricky(fields: Str) -> BrowserTab {
-  desk.open("/?level=tricky&no=1", saved: saved_tricky(fields))
+fn open_tricky(game: Str) -> BrowserTab {
+  desk.open("/?level=tricky&no=1", saved: text_of([game_save("tricky-1", game)]))
 }
 
 test "a game from before there were looks can spend its last peek on one, unless it's given up" {
-  tab = open_tricky(`"fed":[1234,8810],"peeked":[1234,8810],"misses":[],"has_given_up":false`)
+  tab = open_tricky(`{"fed":[1234,8810],"peeked":[1234,8810],"misses":[],"has_given_up":false}`)
   tab.type("Try it on", "1234")
   expect purse(tab) == "22 spent, 1 peek left" and on_sale(tab).size == 2
   if each(false, true) {
@@ -96,18 +95,15 @@ test "a game from before there were looks can spend its last peek on one, unless
   }
 }
 
-const three_looks =
-  `"looked":[{"number":1234,"place":2},{"number":1234,"place":3},{"number":3524,"place":1}]`
-
 test "a saved look that couldn't have been bought is dropped with its cost, without a word" {
-  looks = each(
-    three_looks,
-    `"looked":[{"number":1234,"place":0},{"number":1234,"place":2},{"number":1234,"place":2}]`,
-    `"looked":[{"number":10000,"place":1},{"number":-1,"place":-1},{"number":1234,"place":2}]`,
-    `"looked":[{"number":1234,"place":2,"value":1111}],"later":1`,
+  game = each(
+    `{"fed":[1234],"looked":[{"number":1234,"place":2},{"number":1234,"place":3},{"number":3524,"place":1}]}`,
+    `{"fed":[1234],"looked":[{"number":1234,"place":0},{"number":1234,"place":2},{"number":1234,"place":2}]}`,
+    `{"fed":[1234],"looked":[{"number":10000,"place":1},{"number":-1,"place":-1},{"number":1234,"place":2}]}`,
+    `{"fed":[1234],"looked":[{"number":1234,"place":2,"value":1111}],"later":1}`,
   )
 
-  tab = open_tricky("\"fed\":[1234],{looks}")
+  tab = open_tricky(game)
   expect tab.texts(css(".seen")) == ["1234 after step 2 is 6170"]
   expect purse(tab) == "21 spent, 2 peeks left" and tab.count(css(".damage")) == 0
 
@@ -118,7 +114,10 @@ test "a saved look that couldn't have been bought is dropped with its cost, with
 }
 
 test "a saved game with four peeks and looks can't be read, even if some would be dropped" {
-  tab = open_tricky("\"fed\":[1234],\"peeked\":[1234],{three_looks}")
+  tab = open_tricky(
+    `{"fed":[1234],"peeked":[1234],`
+      + `"looked":[{"number":1234,"place":2},{"number":1234,"place":3},{"number":3524,"place":1}]}`
+  )
   expect purse(tab) == "0 spent, 3 peeks left" and tab.count(css(".seen")) == 0
   expect tab.texts(css(".damage p")) == ["A saved game couldn't be read, so it starts afresh."]
 }

@@ -1,5 +1,7 @@
+import json
 import test_tabs { BrowserTab, css, open_tab, wait }
-import ./player { click_each, feed, games_key, listed, open_list, solve_warm_up, wait_for_list }
+import ./player { click_each, feed, listed, open_list, solve_warm_up, wait_for_list }
+import ./saved_text { Save, game_save, games_key, text_of }
 import ./screens { Screen, desk, is_within }
 
 with test_tabs
@@ -85,9 +87,12 @@ test "a main loop is sealed until giving up, and the guess after that solves it 
 }
 
 test "games that start afresh aren't listed, and the list leaves the saved text as it was" {
-  text = `{"tricky-82":{"game":{"fed":[1],"answer":["take_reverse","add_start","take_start"]}},`
-    + `"tricky-1":{"game":{"fed":[1,2,3,4],"peeked":[1,2,3,4]}},`
-    + `"gentle-3":{"game":{"fed":[1234],"answer":["gaps","flip"]}}}`
+  text = text_of([
+    game_save("tricky-82", `{"fed":[1],"answer":["take_reverse","add_start","take_start"]}`),
+    game_save("tricky-1", `{"fed":[1,2,3,4],"peeked":[1,2,3,4]}`),
+    game_save("gentle-3", `{"fed":[1234],"answer":["gaps","flip"]}`),
+  ])
+
   key = each(games_key, "progress")
   tab = desk.open("/", saved: text, key: key)
   keys = tab.stored_keys(:local)
@@ -125,7 +130,7 @@ test "a line agrees with its machine's page about a saved game that isn't all tr
     `{"fed":[1],"looked":[{"number":2,"place":1}],"answer":["take_reverse","rotate"]}`,
   )
 
-  tab = desk.open("/?level=gentle&no=1", saved: "\{\"gentle-1\":\{\"game\":{game}}}")
+  tab = desk.open("/?level=gentle&no=1", saved: text_of([game_save("gentle-1", game)]))
   (spent, is_solved) = (tab.texts(css(".spent"))[0], tab.is_visible("You worked it out"))
   stars = if is_solved { tab.name_of(css(".stars")) } else { "Unsolved" }
   open_list(tab)
@@ -134,7 +139,7 @@ test "a line agrees with its machine's page about a saved game that isn't all tr
 }
 
 test "an open list loses a line that's no longer saved, or whose only move was a false win" {
-  tab = desk.open("/", saved: many_wins(1))
+  tab = desk.open("/", saved: text_of(many_wins(1)))
   open_list(tab)
   expect listed(tab).size == 2
   tab.store(:local, games_key, each(`{}`, `{"gentle-1":{"game":{"answer":["rotate"]}}}`))
@@ -143,14 +148,14 @@ test "an open list loses a line that's no longer saved, or whose only move was a
 }
 
 // Gentle machines repeat every 25, so these all have the secret of No. 1.
-fn many_wins(count: Size) -> Text {
-  won = `{"game":{"fed":[1],"answer":["take_reverse","rotate"]}}`
-  "\{{List.filled_by(count, i => "\"gentle-{1 + 25 * i}\":{won}").join(",")}}"
+fn many_wins(count: Size) -> List<Save> {
+  won = `{"fed":[1],"answer":["take_reverse","rotate"]}`
+  List.filled_by(count, i => game_save("gentle-{1 + 25 * i}", won))
 }
 
 test "a long list is all counted, and scrolls to its last line" {
   set_time_limit(120s)
-  tab = desk.open("/", saved: many_wins(160))
+  tab = desk.open("/", saved: text_of(many_wins(160)))
   tab.resize(each(390, 1280), 800)
   open_list(tab)
   expect tab.texts(css(".totals")) == ["160 solved · 480 stars"]
@@ -163,7 +168,7 @@ test "a long list is all counted, and scrolls to its last line" {
 }
 
 test "games are checked only while the list is open, and only once" {
-  tab = desk.open("/", saved: many_wins(2))
+  tab = desk.open("/", saved: text_of(many_wins(2)))
   feed(tab, "1")
   wait(1s)
   tab.click("My machines")
@@ -244,10 +249,9 @@ test "a window zoomed to 400% shows a line whole, and a smaller one shows each p
 
 test "a phone held sideways scrolls to the last of 200 lines, which opens its machine" {
   set_time_limit(120s)
-  fed = `{"game":{"fed":[1234]}}`
-  games = List.filled_by(200, i => "\"gentle-{i + 1}\":{fed}")
+  saves = List.filled_by(200, i => game_save("gentle-{i + 1}", `{"fed":[1234]}`))
   screen = Screen { width: 802, height: 293 }
-  tab = screen.open("/", saved: "\{{games.join(",")}}")
+  tab = screen.open("/", saved: text_of(saves))
   open_list(tab)
   for _ in 0..3 { tab.scroll_by(css("dialog"), 0.0, 100_000.0) }
   expect can_show_in_list(tab, screen, line_of("Gentle No. 200"))
@@ -261,9 +265,8 @@ test "the longest line can be read in a window of any shape, and whole from 480 
   (width, is_touch) = each((320, true), (480, false), (740, true), (780, false), (1280, false))
 
   // This machine's main loop has nine numbers, which is the most that any has.
-  fed = List.filled_by(100, number => "{number}").join(",")
-  game = "\{\"fed\":[{fed}],\"has_given_up\":true}"
-  saved = "\{\"fiendish-9989\":\{\"game\":{game}},{many_wins(6)[1..]}"
+  game = json.fill(`{"fed":?,"has_given_up":true}`, List.filled_by(100, number => number))
+  saved = text_of([game_save("fiendish-9989", game)] + many_wins(6))
   tab = Screen { width, height: 800, is_touch }.open("/", saved: saved)
   open_list(tab)
   row = ".lines tbody tr:has([href$='9989'])"

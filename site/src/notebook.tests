@@ -1,3 +1,4 @@
+import json
 import test_tabs { BrowserTab, css, open_tab }
 import ./player { click_each, feed }
 import ./screens { Screen }
@@ -93,10 +94,13 @@ test "from 320 wide upward, every kind of line shows whole, with nothing to scro
   is_touch = each(true, false)
 
   // With no peeks left, a first turn is hidden. So many lines bring a scroll bar and the pages.
-  (peeked, offer) = each(("1234", "Peek"), ("1234,2001,2002", "hidden"))
-  fed = List.filled_by(300, i => "{2299 - i}").join(",")
-  game = "\{\"fed\":[{fed},907,1234],\"peeked\":[{peeked}]}"
-  saved = "\{\"gentle-8\":\{\"game\":{game},\"draft\":[\"multiply_halves\",\"double\"]}}"
+  (peek_count, offer) = each((1, "Peek"), (3, "hidden"))
+  saved = json.fill(
+    `{"gentle-8":{"game":{"fed":?,"peeked":?},"draft":["multiply_halves","double"]}}`,
+    List.filled_by(300, i => 2299 - i) + [907, 1234],
+    [1234, 2001, 2002][..peek_count],
+  )
+
   tab = Screen { width: 320, height: 700, is_touch }.open("/?level=gentle&no=8", saved: saved)
   for shown in [offer, "→ 3087", "Fits", "3 turns", "Gives 0816", "Other loop"] {
     expect tab.texts(css(".entries td")).has(shown)

@@ -1,10 +1,6 @@
 // What a player does and sees, for the page tests to share.
 import test_tabs { BrowserTab, becomes_true, css }
 
-pub const games_key = "where-the-digits-settle/progress"
-
-pub const solved_gentle = `"gentle-1":{"game":{"fed":[1234],"answer":["take_reverse","rotate"]}}`
-
 pub fn feed(tab: BrowserTab, typed: Str) {
   tab.type("A number to feed", typed)
   tab.click("Feed it")

@@ -1,14 +1,19 @@
 import test_tabs { BrowserTab, css, open_tab }
-import ./player { click_each, feed, games_key, solved_gentle }
+import ./player { click_each, feed }
+import ./saved_text { Save, game_save, games_key, saves_in, solved_gentle, text_of }
 import ./screens { desk }
 
 with test_tabs
 
-const won_fiendish = `"fiendish-28":{"game":{"fed":[3524],"answer":["take_reverse","rotate"]},`
-  + `"draft":["take_reverse","rotate"]}`
+const won_fiendish = Save {
+  name: "fiendish-28",
+  progress: `{"game":{"fed":[3524],"answer":["take_reverse","rotate"]},"draft":["take_reverse","rotate"]}`,
+}
 
-const given_up_tricky = `"tricky-82":{"game":{"has_given_up":true},`
-  + `"draft":["take_reverse","add_start","take_start"]}`
+const given_up_tricky = Save {
+  name: "tricky-82",
+  progress: `{"game":{"has_given_up":true},"draft":["take_reverse","add_start","take_start"]}`,
+}
 
 fn says_replaced(tab: BrowserTab) -> Bool {
   tab.has_text(css("body"), "This machine was replaced.")
@@ -22,7 +27,7 @@ fn expect_afresh(tab: BrowserTab) {
 }
 
 test "a win against the old secret starts afresh, and a win elsewhere is kept" {
-  tab = desk.open("/?level=gentle&no=1", saved: "\{{won_fiendish},{solved_gentle}}")
+  tab = desk.open("/?level=gentle&no=1", saved: text_of([won_fiendish, solved_gentle]))
   expect tab.is_visible("You worked it out") and tab.texts(css(".spent")) == ["1 spent"]
   expect not says_replaced(tab)
 
@@ -37,7 +42,7 @@ test "a win against the old secret starts afresh, and a win elsewhere is kept" {
 }
 
 test "a game that was given up starts afresh, under either name and after a move elsewhere" {
-  tab = desk.open("/", saved: "\{{given_up_tricky}}", key: each(games_key, "progress"))
+  tab = desk.open("/", saved: text_of([given_up_tricky]), key: each(games_key, "progress"))
   if each(false, true) { feed(tab, "3524") }
   tab.visit("/?level=tricky&no=82")
   expect_afresh(tab)
@@ -57,7 +62,7 @@ test "a player who had no game on a replaced machine isn't told of it" {
 }
 
 test "the line stays until that machine is fed or has a step picked, and then stays away" {
-  tab = desk.open("/?level=fiendish&no=28", saved: "\{{won_fiendish},{given_up_tricky}}")
+  tab = desk.open("/?level=fiendish&no=28", saved: text_of([won_fiendish, given_up_tricky]))
   feed(tab, "not a number")
   click_each(tab, ["Give up", "Break them", "Clear"])
   tab.reload()
@@ -72,7 +77,7 @@ test "the line stays until that machine is fed or has a step picked, and then st
 
 test "the machines on either side of a replaced one keep their games" {
   (level, serial) = each(("tricky", 81), ("tricky", 83), ("fiendish", 29), ("fiendish", 82))
-  text = "\{\"{level}-{serial}\":" + `{"game":{"fed":[12]}}}`
+  text = text_of([game_save("{level}-{serial}", `{"fed":[12]}`)])
   tab = desk.open("/?level={level}&no={serial}", saved: text)
   expect tab.texts(css(".fed")) == ["0012"] and not says_replaced(tab)
 }
@@ -83,6 +88,6 @@ test "a tab that's left open on an earlier version shares no game with a replace
   saved = tab.stored(:local, games_key) else panic("nothing was saved")
   expect not saved.contains(`"fiendish-28"`)
 
-  tab.store(:local, games_key, "\{{won_fiendish},{saved[1..]}")
+  tab.store(:local, games_key, text_of([won_fiendish] + saves_in(saved)))
   expect tab.texts(css(".fed")) == ["0001"] and tab.texts(css(".spent")) == ["1 spent"]
 }

@@ -1,6 +1,6 @@
 // Windows of different sizes, and what shows in them, for the page tests to share.
 import test_tabs { BoundingBox, BrowserTab, open_blank_tab }
-import ./player { games_key }
+import ./saved_text { games_key }
 
 // A desk's window has scroll bars, which take some of its room.
 pub data Screen { width: Int, height: Int, is_touch: Bool = true }

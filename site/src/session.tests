@@ -1,5 +1,6 @@
 import test_tabs { BrowserTab, css, open_blank_tab, open_tab }
-import ./player { click_each, games_key, solved_gentle }
+import ./player { click_each }
+import ./saved_text { Save, game_save, games_key, solved_gentle, text_of }
 import ./screens { desk }
 
 with test_tabs
@@ -57,7 +58,7 @@ test "a damaged game starts afresh, and the others are kept" {
     `7`,
   )
 
-  text = "\{\"warm_up-1\":{damaged},{solved_gentle}}"
+  text = text_of([Save { name: "warm_up-1", progress: damaged }, solved_gentle])
   tab = desk.open("/?level=gentle&no=1", saved: text)
   expect tab.is_visible("You worked it out") and tab.texts(css(".spent")) == ["1 spent"]
 
@@ -118,7 +119,7 @@ test "a saved recipe keeps only the steps on offer, once each" {
 test "a move is made on top of another tab's, even before this one has heard of it" {
   tab = open_tab("/")
   player.feed(tab, "4")
-  text = `{"warm_up-1":{"game":{"fed":[4,1,2,3],"peeked":[1,2,3]}},` + solved_gentle + "}"
+  text = text_of([game_save("warm_up-1", `{"fed":[4,1,2,3],"peeked":[1,2,3]}`), solved_gentle])
   tab.store(:local, games_key, text, is_heard: false)
   tab.click("Peek at 0004")
   expect tab.texts(css(".first-turn")) == ["→ 2997", "→ 1998", "→ 0999", "hidden"]
@@ -162,7 +163,12 @@ test "the page saves only under its own name" {
 }
 
 test "the games and the place that an earlier version saved are brought across" {
-  text = `{"warm_up-1":7,"tricky-7":{"game":{"fed":[12]},"draft":[]},` + solved_gentle + "}"
+  text = text_of([
+    Save { name: "warm_up-1", progress: "7" },
+    Save { name: "tricky-7", progress: `{"game":{"fed":[12]},"draft":[]}` },
+    solved_gentle,
+  ])
+
   place = `{"level":"tricky","serials":{"tricky":7}}`
   tab = open_blank_tab()
   tab.store(:local, "progress", text)
