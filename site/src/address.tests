@@ -1,6 +1,5 @@
 import test_tabs { css, open_tab }
 import ./player { click_each, feed, listed, open_list, solve_warm_up }
-import ./saved_text { games_key }
 
 with test_tabs
 
@@ -97,15 +96,6 @@ test "two tabs share one allowance of peeks, and don't move each other" {
 
   other.click("Fiendish")
   expect one.texts(css(".spent")) == ["34 spent"]
-}
-
-test "a saved game that breaks the rules is started afresh" {
-  tab = open_tab("/")
-  feed(tab, "1")
-  saved = tab.stored(:local, games_key) else panic("nothing was saved")
-  tab.store(:local, games_key, saved.replace(`"peeked":[]`, `"peeked":[1,2,3,4]`))
-  tab.reload()
-  expect tab.texts(css(".spent")) == ["0 spent"]
 }
 
 test "going Back while asked about giving up spoils neither machine" {

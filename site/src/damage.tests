@@ -1,3 +1,4 @@
+// Saved text that can't be read: what's lost, what's kept, and what the player is told.
 import random
 import test_tabs { BrowserTab, css, open_tab }
 import ./player { feed, listed, open_list }
@@ -10,6 +11,55 @@ const fed_twice = game_save("warm_up-1", `{"fed":[1,1]}`)
 const cut_short = `{"gentle-1":{"ga`
 
 fn warns(tab: BrowserTab) -> Bool { tab.has_text(css("body"), "couldn't be read") }
+
+test "a damaged game starts afresh, and the others are kept" {
+  damaged = each(
+    `{"game":{"fed":[1,1]}}`,
+    `{"game":{"fed":[10000]}}`,
+    `{"game":{"fed":[1,2,3,4],"peeked":[1,2,3,4]}}`,
+    `{"game":{"fed":[1],"misses":[["triple"]]}}`,
+    `7`,
+  )
+
+  text = text_of([Save { name: "warm_up-1", progress: damaged }, solved_gentle])
+  tab = desk.open("/?level=gentle&no=1", saved: text)
+  expect tab.is_visible("You worked it out") and tab.texts(css(".spent")) == ["1 spent"]
+
+  tab.click("Warm-up")
+  expect tab.texts(css(".spent")) == ["0 spent"]
+  feed(tab, "3524")
+  tab.reload()
+  expect tab.texts(css(".fed")) == ["3524"]
+  tab.click("Gentle")
+  expect tab.is_visible("You worked it out") and tab.texts(css(".spent")) == ["1 spent"]
+  expect tab.stored(:local, "{games_key}.replaced") == text
+}
+
+test "text that holds no games is set aside, and play goes on" {
+  text = each(`{"gentle-1":{"ga`, "[1]")
+  tab = desk.open("/", saved: text)
+  feed(tab, "3524")
+  tab.reload()
+  expect tab.texts(css(".fed")) == ["3524"] and tab.stored(:local, "{games_key}.unread") == text
+}
+
+test "a saved game that breaks the rules is started afresh" {
+  tab = open_tab("/")
+  feed(tab, "1")
+  saved = tab.stored(:local, games_key) else panic("nothing was saved")
+  tab.store(:local, games_key, saved.replace(`"peeked":[]`, `"peeked":[1,2,3,4]`))
+  tab.reload()
+  expect tab.texts(css(".spent")) == ["0 spent"]
+}
+
+test "a saved game with four peeks and looks can't be read, even if some would be dropped" {
+  game = `{"fed":[1234],"peeked":[1234],`
+    + `"looked":[{"number":1234,"place":2},{"number":1234,"place":3},{"number":3524,"place":1}]}`
+  tab = desk.open("/?level=tricky&no=1", saved: text_of([game_save("tricky-1", game)]))
+  expect tab.texts(css(".spent")) == ["0 spent"] and tab.count(css(".seen")) == 0
+  expect tab.texts(css(".peeks")) == ["3 peeks left, at 10 coins each"]
+  expect tab.texts(css(".damage p")) == ["A saved game couldn't be read, so it starts afresh."]
+}
 
 test "a game that can't be read is reported on another machine, until that's dismissed" {
   tab = desk.open("/?level=gentle&no=1", saved: text_of([solved_gentle, fed_twice]))

@@ -113,15 +113,6 @@ test "a saved look that couldn't have been bought is dropped with its cost, with
   expect purse(tab) == "22 spent, 2 peeks left"
 }
 
-test "a saved game with four peeks and looks can't be read, even if some would be dropped" {
-  tab = open_tricky(
-    `{"fed":[1234],"peeked":[1234],`
-      + `"looked":[{"number":1234,"place":2},{"number":1234,"place":3},{"number":3524,"place":1}]}`
-  )
-  expect purse(tab) == "0 spent, 3 peeks left" and tab.count(css(".seen")) == 0
-  expect tab.texts(css(".damage p")) == ["A saved game couldn't be read, so it starts afresh."]
-}
-
 test "beside a look, a recipe has the same value, another, or too few steps to tell" {
   tab = open_tab("/?level=fiendish&no=2")
   feed(tab, "0907")

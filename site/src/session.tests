@@ -49,37 +49,6 @@ test "two machines whose clues agree look just the same, until a peek" {
   expect one.texts(css(".peeked")) == ["→ 0120"] and other.texts(css(".peeked")) == ["→ 0160"]
 }
 
-test "a damaged game starts afresh, and the others are kept" {
-  damaged = each(
-    `{"game":{"fed":[1,1]}}`,
-    `{"game":{"fed":[10000]}}`,
-    `{"game":{"fed":[1,2,3,4],"peeked":[1,2,3,4]}}`,
-    `{"game":{"fed":[1],"misses":[["triple"]]}}`,
-    `7`,
-  )
-
-  text = text_of([Save { name: "warm_up-1", progress: damaged }, solved_gentle])
-  tab = desk.open("/?level=gentle&no=1", saved: text)
-  expect tab.is_visible("You worked it out") and tab.texts(css(".spent")) == ["1 spent"]
-
-  tab.click("Warm-up")
-  expect tab.texts(css(".spent")) == ["0 spent"]
-  player.feed(tab, "3524")
-  tab.reload()
-  expect tab.texts(css(".fed")) == ["3524"]
-  tab.click("Gentle")
-  expect tab.is_visible("You worked it out") and tab.texts(css(".spent")) == ["1 spent"]
-  expect tab.stored(:local, "{games_key}.replaced") == text
-}
-
-test "text that holds no games is set aside, and play goes on" {
-  text = each(`{"gentle-1":{"ga`, "[1]")
-  tab = desk.open("/", saved: text)
-  player.feed(tab, "3524")
-  tab.reload()
-  expect tab.texts(css(".fed")) == ["3524"] and tab.stored(:local, "{games_key}.unread") == text
-}
-
 test "a saved win is believed only if its recipe is right" {
   text = `{"tricky-1":{"game":{"fed":[1234],"peeked":[1234],"answer":["double"]}}}`
   tab = desk.open("/?level=tricky&no=1", saved: text)
