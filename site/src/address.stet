@@ -2,6 +2,7 @@
 import json { Json }
 import router
 import storage
+import ./catalog { last_serial, serial_after, serial_before }
 import ./machine { Level, Serial }
 
 // Where the player last was, overall and at each level.
@@ -17,23 +18,23 @@ live named_serial = Serial.of((router.query("no") else "").to_int() else 0)
 
 pub live level = @named_level else @bookmarks.value.level
 
-pub live serial: Serial = if @level == :warm_up {
-  1
-} else {
-  @named_serial else last_serial(@level)
+pub live serial: Serial = {
+  asked = @named_serial else bookmarked_serial(@level)
+  if asked <= last_serial(@level) { asked } else { 1 }
 }
 
-// This is different for each machine.
-pub live name = "{@level.name}-{@serial}"
-
-pub fn last_serial(level: Level) -> Serial { @bookmarks.value.serials.get(level.name) else 1 }
+fn bookmarked_serial(level: Level) -> Serial { @bookmarks.value.serials.get(level.name) else 1 }
 
 pub fn link(level: Level, serial: Serial) -> Href { "?level={level.name}&no={serial}" }
 
-// The machine to go on to. There's only one warm-up, and the serial numbers wrap round.
+// The machine that the player last had open at a level.
+pub fn level_link(level: Level) -> Href { link(level, bookmarked_serial(level)) }
+
+pub fn previous_link() -> Href { link(@level, serial_before(@level, @serial)) }
+
+// The warm-up leads on to the first real level.
 pub fn next_link() -> Href {
-  if @level == :warm_up { return link(:gentle, last_serial(:gentle)) }
-  link(@level, Serial.of(@serial + 1) else 1)
+  if @level == :warm_up { level_link(:gentle) } else { link(@level, serial_after(@level, @serial)) }
 }
 
 // An address that doesn't name its machine is completed, or else the page would follow the

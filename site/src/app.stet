@@ -2,6 +2,7 @@ import site
 import widgets/dialog
 import widgets/tooltips
 import ./address
+import ./catalog { machine_name }
 import ./game { Game }
 import ./help { DamageNote }
 import ./machine { Machine }
@@ -31,7 +32,7 @@ view Page() {
   <div class="page">
     <Masthead/>
     <DamageNote/>
-    <main key={address.name}>
+    <main key={machine_name(address.level, address.serial)}>
       if session.game.is_solved() and session.revealed is some(secret) {
         <Solved secret={secret}/>
       } else {

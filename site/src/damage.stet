@@ -1,6 +1,7 @@
 // Finding what can't be read in the saved text, and whether the player still has to be told.
 import crc { crc32 }
 import json { Json }
+import ./catalog { name_prefix }
 import ./machine { Level }
 
 // The checksum is of just what can't be read, and tells this damage from any other.
@@ -11,13 +12,16 @@ pub Damage is Json
 // is taken for a game.
 pub fn damage_in(text: Str, is_shared: Bool, can_read: fn(Str) -> Bool) -> Damage? {
   entries = json.try_decode<Map<Text, json.RawJson>>(text) else {
-    if is_shared and not Level.all.any(level => text.contains("\"{level.name}-")) { return none }
+    if is_shared and not Level.all.any(level => text.contains("\"{name_prefix(level)}")) {
+      return none
+    }
+
     return Damage.whole_text(crc32(0, text))
   }
 
   var count = 0, checksum: u32 = 0
   for name, entry in entries {
-    is_game = not is_shared or Level.all.any(level => name.starts_with("{level.name}-"))
+    is_game = not is_shared or Level.all.any(level => name.starts_with(name_prefix(level)))
     if is_game and not can_read(entry.text()) {
       count += 1
       checksum = crc32(checksum, "{name}:{entry.text()}")

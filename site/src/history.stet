@@ -1,19 +1,9 @@
 // The list of the machines that have been played, as it follows from the saved games.
 import fields
+import ./catalog { last_serial, saved_name }
 import ./flow { Basin, main_basin }
 import ./game { Game, agree }
 import ./machine { Level, Machine, Serial }
-import ./replaced { was_replaced }
-
-// What a machine's game is saved under. A replaced machine has a new name, so that no version of
-// the page, even in a tab that was left open, shows a game against a secret that it wasn't about.
-pub fn saved_name(level: Level, serial: Serial) -> Text {
-  if was_replaced(level, serial) {
-    "{level.name}-{serial}-replacement"
-  } else {
-    "{level.name}-{serial}"
-  }
-}
 
 // A game as it was saved, so it has yet to be checked against its machine.
 pub data Entry { level: Level, serial: Serial, game: Game }
@@ -38,7 +28,7 @@ pub fn entries_in(games: Map<Text, Game>) -> List<Entry> {
       entries.has(entry) == (is_listed(games, entry) and Int(entry.level) < done)
     }
 
-    for serial in 1..=(if level == :warm_up { 1 } else { 9999 }) {
+    for serial in 1..=last_serial(level) {
       invariant every entry: Entry {
         entries.has(entry) == (is_listed(games, entry) and rank(entry) < 10_000 * done + serial)
       }

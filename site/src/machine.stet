@@ -17,7 +17,9 @@ pub table Level | title: Str | step_count: Size | tray_size: Size | par: Int {
 
 pub Level is Json
 
-pub type Serial = Int where 1 <= it <= 9999
+pub const highest_serial = 9999
+
+pub type Serial = Int where 1 <= it <= highest_serial
 
 // These keep a machine's loops few enough to tell apart, and its map possible to read.
 pub const most_loops = 8

@@ -1,9 +1,9 @@
 // The top of the page: the title, the choice of machine and the score.
 import icons { Icon }
-import ./address { last_serial, link, next_link }
+import ./address { level_link, next_link, previous_link }
 import ./help { HelpButton }
 import ./landing { Landing }
-import ./machine { Level, Serial }
+import ./machine { Level }
 import ./my_machines { MachinesButton }
 import ./score { Score }
 
@@ -20,10 +20,7 @@ pub view Masthead() {
   <Landing id="bar" class="bar">
     <nav class="levels" aria-label="Levels">
       for level in Level.all {
-        <a
-          href={link(level, last_serial(level))}
-          aria-current={if level == address.level { "true" }}
-        >
+        <a href={level_link(level)} aria-current={if level == address.level { "true" }}>
           {level.title}
         </a>
       }
@@ -32,11 +29,7 @@ pub view Masthead() {
       if address.level == :warm_up {
         <span class="muted">"Kaprekar's machine"</span>
       } else {
-        <a
-          class="button icon ghost"
-          aria-label="Previous machine"
-          href={link(address.level, Serial.of(address.serial - 1) else 9999)}
-        >
+        <a class="button icon ghost" aria-label="Previous machine" href={previous_link()}>
           <Icon name={icons.chevron_left}/>
         </a>
         <span class="serial">"No. {address.serial}"</span>

@@ -3,15 +3,15 @@ import json { Json }
 import storage
 import worker
 import ./address
+import ./catalog { outdated_name, saved_name }
 import ./clue { Clue, known_turns, loops_found }
 import ./damage { Warning, damage_in }
 import ./digits { Number }
 import ./game { Game }
-import ./history { Entry, Verdict, Verdicts, entries_in, lines_of, saved_name }
+import ./history { Entry, Verdict, Verdicts, entries_in, lines_of }
 import ./look { Spot }
 import ./machine { invent }
 import ./recipe { Recipe }
-import ./replaced { was_replaced }
 import ./steps { Step }
 
 // `draft` is the recipe that the player is building.
@@ -34,7 +34,7 @@ live progress = @saved.value.get(@entry_name) else Progress {}
 
 // Whether there's still a game that was about this machine's earlier secret.
 pub live has_outdated_game =
-  was_replaced(address.level, address.serial) and @saved.value.has(address.name)
+  outdated_name(address.level, address.serial) is some(name) and @saved.value.has(name)
 
 // `decode_saved` has the compiler go on checking that old games can be read.
 fn read_entries(text: Str) -> Map<Text, Progress>? {
@@ -109,7 +109,7 @@ fn change(make_change: pure fn(edit Progress)) {
 }
 
 fn drop_outdated_game() {
-  name = address.name
+  name = outdated_name(address.level, address.serial) else return
   if @has_outdated_game { save(all => _ = all.swap_remove(name)) }
 }
 
