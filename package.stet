@@ -6,6 +6,7 @@ limits site
   // The page learns of a secret only through a game, whose claims say what it gives out and when.
   only site/src/game may use site/src/machine.Machine.secret
   only site/src/session may use site/src/machine.invent
+  only site/src/checking may use site/src/session.judge_all
   only site/src/machine may use site/src/pairs.stet
 
 ui site/

@@ -3,11 +3,11 @@ import icons { Icon }
 import extra/data_table
 import widgets/dialog
 import ./address { link }
+import ./checking { played_machines }
 import ./digits { show }
 import ./flow { Basin }
 import ./history { Line, Standing, totals_of }
 import ./score { Spent, Stars }
-import ./session
 
 // Of a longer list, only the lines in view are drawn.
 const one_page = data_table.Query { page_size: 150 }
@@ -32,7 +32,7 @@ pub view MachinesButton() {
 }
 
 view Played(on.choose) {
-  live played = session.played_machines()
+  live played = played_machines()
   live columns = [
     data_table.column("machine", "Machine", width: 160, has_data: false),
     data_table.column("coins", "Coins", width: 135, cell_class: "card-top", has_data: false),

@@ -1,14 +1,13 @@
 // The machine that's on the page, and the player's game with it, which is saved at each move.
 import json { Json }
 import storage
-import worker
 import ./address
 import ./catalog { outdated_name, saved_name }
 import ./clue { Clue, known_turns, loops_found }
 import ./damage { Warning, damage_in }
 import ./digits { Number }
 import ./game { Game }
-import ./history { Entry, Verdict, Verdicts, entries_in, lines_of }
+import ./history { Entry, Verdict }
 import ./look { Spot }
 import ./machine { invent }
 import ./recipe { Recipe }
@@ -31,6 +30,9 @@ live saved = storage.slot(saved_key, @earlier.value, from_text: read_entries)
 
 live entry_name = saved_name(address.level, address.serial)
 live progress = @saved.value.get(@entry_name) else Progress {}
+
+// Every saved game by its name, before it's been checked.
+pub fn games() -> Map<Text, Game> { Map.of(@saved.value.keys(), name => (name, @saved.value[name].game)) }
 
 // Whether there's still a game that was about this machine's earlier secret.
 pub live has_outdated_game =
@@ -155,43 +157,8 @@ pub fn toggle(step: Step) {
   drop_outdated_game()
 }
 
-// These outlast the list, so that it has only the games that have changed to check next time.
-var verdicts: Verdicts = Map()
-
-const batch_size = 4
-
-// The lines of My machines. This lasts only while the list is open, so it adds nothing to a move.
-pub helper played_machines() {
-  live entries = entries_in(Map.of(@saved.value.keys(), name => (name, @saved.value[name].game)))
-  pub live lines = lines_of(@entries, @verdicts)
-
-  // Each game's machine has to be invented again, which for a long history would freeze the page.
-  // So workers do that, and stop when the list closes.
-  task check_games {
-    restart on @entries
-
-    _ = await all_of(unchecked(@entries).chunks(batch_size).list(), batch => {
-      if await worker.run(() => judge_all(batch)) is some(judged) { keep(judged) }
-    })
-
-    // Any are left only if no worker could be loaded. The page takes input between them.
-    for entry in unchecked(@entries) {
-      await sleep(1ms)
-      keep(judge_all([entry]))
-    }
-  }
-}
-
-fn unchecked(entries: [Entry]) -> List<Entry> {
-  entries.filter(entry => entry.verdict_in(@verdicts) is none)
-}
-
-fn keep(judged: [Verdict]) {
-  for verdict in judged {
-    @verdicts[(verdict.entry.level, verdict.entry.serial)] = verdict
-  }
-}
-
-fn judge_all(entries: [Entry]) -> List<Verdict> {
+// Checks saved games against their machines, for My machines. package.stet keeps this from the
+// views, which could otherwise ask about a made-up game.
+pub fn judge_all(entries: [Entry]) -> List<Verdict> {
   entries.map(entry => entry.judge(invent(entry.level, entry.serial)))
 }
