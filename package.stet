@@ -8,5 +8,7 @@ limits site
   only site/src/session may use site/src/machine.invent
   only site/src/checking may use site/src/session.judge_all
   only site/src/machine may use site/src/pairs.stet
+  // A saved game changes only by a move.
+  only site/src/session may use site/src/saves.change, site/src/saves.drop_outdated_game
 
 ui site/

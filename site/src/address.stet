@@ -9,7 +9,7 @@ import ./machine { Level, Serial }
 data Bookmarks { level: Level = :warm_up, serials: Map<Text, Serial> = Map() }
 Bookmarks is Json
 
-// As with the games in session.stet, what earlier versions saved is only read.
+// As with the games in saves.stet, what earlier versions saved is only read.
 live earlier = storage.slot("bookmarks", Bookmarks {})
 live bookmarks = storage.slot("where-the-digits-settle/bookmarks", @earlier.value)
 

@@ -1,6 +1,7 @@
 // Checking the saved games in workers while My machines is open, and the lines that come of it.
 import worker
 import ./history { Entry, Verdict, Verdicts, entries_in, lines_of }
+import ./saves
 import ./session
 
 // These outlast the list, so that it has only the games that have changed to check next time.
@@ -10,7 +11,7 @@ const batch_size = 4
 
 // The lines of My machines. This lasts only while the list is open, so it adds nothing to a move.
 pub helper played_machines() {
-  live entries = entries_in(session.games())
+  live entries = entries_in(saves.all_games())
   pub live lines = lines_of(@entries, @verdicts)
 
   // Each game's machine has to be invented again, which for a long history would freeze the page.

@@ -3,6 +3,7 @@ import crc { crc32 }
 import json { Json }
 import ./catalog { name_prefix }
 import ./machine { Level }
+import ./progress { read_progress }
 
 // The checksum is of just what can't be read, and tells this damage from any other.
 pub type Damage = games(count: Int, checksum: u32) | whole_text(checksum: u32)
@@ -10,7 +11,7 @@ pub Damage is Json
 
 // If `is_shared`, another page on the site may have saved the text. Then only what names a machine
 // is taken for a game.
-pub fn damage_in(text: Str, is_shared: Bool, can_read: fn(Str) -> Bool) -> Damage? {
+pub fn damage_in(text: Str, is_shared: Bool) -> Damage? {
   entries = json.try_decode<Map<Text, json.RawJson>>(text) else {
     if is_shared and not Level.all.any(level => text.contains("\"{name_prefix(level)}")) {
       return none
@@ -22,7 +23,7 @@ pub fn damage_in(text: Str, is_shared: Bool, can_read: fn(Str) -> Bool) -> Damag
   var count = 0, checksum: u32 = 0
   for name, entry in entries {
     is_game = not is_shared or Level.all.any(level => name.starts_with(name_prefix(level)))
-    if is_game and not can_read(entry.text()) {
+    if is_game and read_progress(entry.text()) is none {
       count += 1
       checksum = crc32(checksum, "{name}:{entry.text()}")
     }

@@ -4,7 +4,9 @@ import widgets/dialog
 import ./address
 import ./game { feed_cost, look_cost, miss_cost, most_peeks, peek_cost }
 import ./landing { land }
+import ./saves
 import ./session
+import ./warning
 
 pub view HelpButton() {
   var is_open = false
@@ -86,7 +88,7 @@ pub view WarmUpNote() {
 }
 
 pub view ReplacedNote() {
-  if session.has_outdated_game {
+  if saves.has_outdated_game {
     <p class="note">
       <b>"This machine was replaced. "</b>
       "Some steps of its old secret cancelled out. It has a new secret, so your game starts afresh."
@@ -95,7 +97,7 @@ pub view ReplacedNote() {
 }
 
 pub view DamageNote() {
-  if session.damage_to_report is some(damage) {
+  if warning.due is some(damage) {
     <div class="note damage" role="alert">
       <p>
         match damage {
@@ -107,7 +109,7 @@ pub view DamageNote() {
       <button
         class="small ghost"
         on.click={
-          session.dismiss_damage()
+          warning.dismiss()
           land(event, "bar")
         }
       >
