@@ -4,9 +4,9 @@ import widgets/tooltips
 import ./address
 import ./catalog { machine_name }
 import ./game { Game }
-import ./help { DamageNote }
 import ./machine { Machine }
 import ./masthead { Masthead }
+import ./notes { DamageNote }
 import ./session
 import ./solved { Solved }
 import ./workshop { Workshop }

@@ -1,11 +1,5 @@
 .help { width: min(40rem, 100% - 1.5rem); max-width: none }
 
-header {
-  display: flex;
-  align-items: center;
-  justify-content: space-between;
-}
-
 .rules, ol, dl {
   display: grid;
   gap: 0.7rem;
@@ -20,20 +14,3 @@ h3 { margin: 0.3rem 0 0; font-family: var(--font-heading) }
 dl { grid-template-columns: auto 1fr; gap: 0.3rem 1rem; align-items: baseline }
 dl div { display: contents }
 dd { margin: 0 }
-
-.note {
-  max-width: none;
-  padding: 0.6rem 1rem;
-  border-radius: 10px;
-  background: color-mix(in srgb, var(--brass) 10%, transparent);
-}
-
-.damage {
-  display: flex;
-  gap: 1rem;
-  align-items: center;
-  justify-content: space-between;
-  background: color-mix(in srgb, var(--bad) 12%, transparent);
-}
-
-.damage button { flex: none }

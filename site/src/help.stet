@@ -1,30 +1,15 @@
-// The rules, for a player, and the notes above a machine.
-import icons { Icon }
-import widgets/dialog
-import ./address
+// The rules, for a player.
+import icons
 import ./game { feed_cost, look_cost, miss_cost, most_peeks, peek_cost }
-import ./landing { land }
-import ./saves
+import ./opener { Opener }
 import ./session
-import ./warning
 
 pub view HelpButton() {
   var is_open = false
 
-  <button class="ghost" aria-label="How to play" on.click={@is_open = true}>
-    <Icon name={icons.book_open}/><span class="wide-only">"How to play"</span>
-  </button>
-  if @is_open {
-    <dialog.Dialog class="help" aria-label="How to play" on.close={@is_open = false}>
-      <header>
-        <h2>"How to play"</h2>
-        <button class="icon ghost" aria-label="Close" on.click={@is_open = false}>
-          <Icon name={icons.x}/>
-        </button>
-      </header>
-      <Rules/>
-    </dialog.Dialog>
-  }
+  <Opener title="How to play" icon={icons.book_open} is_open={edit @is_open} class="help">
+    <Rules/>
+  </Opener>
 }
 
 view Rules() {
@@ -74,47 +59,4 @@ view Rules() {
       for step in session.tray { <div><dt>{step.title}</dt><dd>{step.meaning}</dd></div> }
     </dl>
   </div>
-}
-
-// The warm-up tells its secret in words, and leaves the player to build it.
-pub view WarmUpNote() {
-  if address.level == :warm_up {
-    <p class="note">
-      <b>"Start with a famous one. "</b>
-      "Sort a number's digits both ways and subtract, over and over, and you'll nearly always reach 6174. "
-      "That's what this machine does. Feed it a few numbers, then build its recipe from two steps."
-    </p>
-  }
-}
-
-pub view ReplacedNote() {
-  if saves.has_outdated_game {
-    <p class="note">
-      <b>"This machine was replaced. "</b>
-      "Some steps of its old secret cancelled out. It has a new secret, so your game starts afresh."
-    </p>
-  }
-}
-
-pub view DamageNote() {
-  if warning.due is some(damage) {
-    <div class="note damage" role="alert">
-      <p>
-        match damage {
-          :games(1, _) => "A saved game couldn't be read, so it starts afresh."
-          :games(count, _) => "{count} saved games couldn't be read, so they start afresh."
-          :whole_text(_) => "Your saved games couldn't be read, so your progress may be missing."
-        }
-      </p>
-      <button
-        class="small ghost"
-        on.click={
-          warning.dismiss()
-          land(event, "bar")
-        }
-      >
-        "Dismiss"
-      </button>
-    </div>
-  }
 }

@@ -1,11 +1,5 @@
 .my-machines { width: min(54rem, 100% - 1.5rem); max-width: none }
 
-header {
-  display: flex;
-  align-items: center;
-  justify-content: space-between;
-}
-
 .blank { color: var(--muted-foreground) }
 .totals { margin-bottom: 0.5rem; color: var(--brass); font-weight: 600 }
 .cycle { color: var(--cream); font-size: 0.9rem }

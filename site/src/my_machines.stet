@@ -1,12 +1,12 @@
 // The list of the machines that the player has played, and the button that opens it.
-import icons { Icon }
+import icons
 import extra/data_table
-import widgets/dialog
 import ./address { link }
 import ./checking { played_machines }
 import ./digits { show }
 import ./flow { Basin }
 import ./history { Line, Standing, totals_of }
+import ./opener { Opener }
 import ./score { Spent, Stars }
 
 // Of a longer list, only the lines in view are drawn.
@@ -15,20 +15,9 @@ const one_page = data_table.Query { page_size: 150 }
 pub view MachinesButton() {
   var is_open = false
 
-  <button class="ghost" aria-label="My machines" on.click={@is_open = true}>
-    <Icon name={icons.list}/><span class="wide-only">"My machines"</span>
-  </button>
-  if @is_open {
-    <dialog.Dialog class="my-machines" aria-label="My machines" on.close={@is_open = false}>
-      <header>
-        <h2>"My machines"</h2>
-        <button class="icon ghost" aria-label="Close" on.click={@is_open = false}>
-          <Icon name={icons.x}/>
-        </button>
-      </header>
-      <Played on.choose={@is_open = false}/>
-    </dialog.Dialog>
-  }
+  <Opener title="My machines" icon={icons.list} is_open={edit @is_open} class="my-machines">
+    <Played on.choose={@is_open = false}/>
+  </Opener>
 }
 
 view Played(on.choose) {

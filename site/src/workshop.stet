@@ -2,8 +2,8 @@
 import ./bench { Bench }
 import ./cabinet { Cabinet }
 import ./digits { Number, show }
-import ./help { ReplacedNote, WarmUpNote }
 import ./notebook { Notebook }
+import ./notes { ReplacedNote, WarmUpNote }
 import ./session
 
 pub view Workshop() {
