@@ -86,6 +86,11 @@ pub fn loops_found(clues: [Clue]) -> List<List<Number>> {
   found
 }
 
+// Whether a number was fed, or is in a loop that's been found.
+pub fn is_in_notebook(clues: [Clue], number: Number) -> Bool {
+  clues.any(clue => clue.number == number or clue.fate.cycle.has(number))
+}
+
 // What one turn of the machine is known to do to a number, which needn't have been fed itself.
 pub fn known_turn(clues: [Clue], number: Number) -> Number? {
   claim (result is not none) == any clue in clues { shows_turn_of(clue, number) }

@@ -1,6 +1,6 @@
 // One player's attempt at one machine: what they've asked, what it cost, and how it ended.
 import json { Json }
-import ./clue { Clue, count_right, is_true_of, known_turns, shows_first_turn }
+import ./clue { Clue, count_right, is_in_notebook, is_true_of, known_turns, shows_first_turn }
 import ./digits { Number }
 import ./fate { fate_of }
 import ./look { Look, Spot }
@@ -180,8 +180,10 @@ fn Game.reaches(self, machine: Machine, spot: Spot) -> Bool {
   claim result == is_in_reach(@fed, machine, spot)
 
   number = Number.of(spot.number) else return false
-  1 <= spot.place < machine.step_count()
-    and (@fed.has(number) or @clues(machine).any(clue => clue.fate.cycle.has(number)))
+  if not (1 <= spot.place < machine.step_count()) { return false }
+
+  // The clues take time to work out, and a number that was fed is sure to be among them.
+  @fed.has(number) or is_in_notebook(@clues(machine), number)
 }
 
 pub fn Game.can_look(self, machine: Machine, spot: Spot) -> Bool {

@@ -3,11 +3,9 @@ import icons { Icon }
 import extra/data_table
 import ./clue { KnownTurn, count_right }
 import ./digits { Number, show }
+import ./long_tables { fits_one_page, one_page }
 import ./recipe { turn }
 import ./session
-
-// A longer list would make each tile slow, so it scrolls, and only the rows in view are drawn.
-const one_page = data_table.Query { page_size: 150 }
 
 // `on.pick` is given a number that the player wants to try their own recipe on.
 pub view KnownTurns(on.pick: Number) {
@@ -15,13 +13,13 @@ pub view KnownTurns(on.pick: Number) {
     data_table.column("turn", "Known turns", has_data: false),
     data_table.column("yours", "Yours gives", has_data: false),
   ]
-  live is_long = session.known.size > one_page.page_size
+  live is_short = fits_one_page(session.known.size)
   live table = data_table.table(
     session.known,
     known => show(known.number),
     @columns,
     one_page,
-    is_paged: not @is_long,
+    is_paged: @is_short,
   )
 
   <data_table.Table
@@ -29,7 +27,7 @@ pub view KnownTurns(on.pick: Number) {
     label="Known turns"
     cards={false}
     class="known"
-    class.long={@is_long}
+    class.long={not @is_short}
   >
     view cell(known, field) {
       if field == "turn" {

@@ -1,6 +1,7 @@
 // Buying a look between the gears, and the looks that have been bought.
 import icons { Icon }
 import ./address
+import ./clue { is_in_notebook }
 import ./digits { Number, show }
 import ./game { look_cost, most_peeks }
 import ./landing { Landing, land }
@@ -9,7 +10,7 @@ import ./session
 
 pub view LookOffer(sample: Number?) {
   <Landing id="offer" class="offer">
-    if sample is some(number) and is_in_notebook(number) {
+    if sample is some(number) and is_in_notebook(session.clues, number) {
       <p>"Look at "<b class="digits">{show(number)}</b>" inside the machine"</p>
       // A button that's been used stays where it is, so a double click can't buy its neighbor.
       <div class="places">
@@ -36,10 +37,6 @@ pub view LookOffer(sample: Number?) {
       if session.game.peeks_left() == 0 { " You have none left." }
     </small>
   </Landing>
-}
-
-fn is_in_notebook(number: Number) -> Bool {
-  session.game.fed.has(number) or session.loops.any(cycle => cycle.has(number))
 }
 
 // `on.pick` is given a number that the player wants to try their own recipe on.

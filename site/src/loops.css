@@ -53,3 +53,5 @@ text.name {
   font-size: 0.85rem;
   font-weight: 700;
 }
+
+.cycle { color: var(--cream); font-size: 0.9rem }

@@ -9,6 +9,13 @@ pub view Badge(index: Size) {
   <span class="letter loop-{index}">{letter(index)}</span>
 }
 
+// A loop's numbers in the order that they run.
+pub fn with_arrows(cycle: [Number]) -> Text { cycle.map(number => show(number)).join(" → ") }
+
+pub view Cycle(cycle: [Number]) {
+  <span class="digits cycle">{with_arrows(cycle)}</span>
+}
+
 // A loop's numbers stand clockwise round a ring, from the smallest at the top.
 pub view Ring(cycle: [Number], index: Size) {
   live radius = if cycle.size <= 4 { 72.0 } else { 90.0 }

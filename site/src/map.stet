@@ -5,7 +5,7 @@ import widgets/floating
 import ./atlas { Atlas, core, height, width }
 import ./digits { Number, show }
 import ./geometry { Point }
-import ./loops { letter }
+import ./loops { letter, with_arrows }
 import ./playback { Tide }
 import ./strokes { bands, river_widths }
 import ./tracing { Route }
@@ -134,7 +134,7 @@ view Members(cycle: [Number], index: Size) {
     anchor={:element(".home.loop-{index}")}
     placement={floating.Placement { align: :center }}
   >
-    <p class="digits members loop-{index}">{cycle.map(number => show(number)).join(" → ")}</p>
+    <p class="digits members loop-{index}">{with_arrows(cycle)}</p>
   </floating.Panel>
 }
 

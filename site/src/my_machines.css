@@ -2,7 +2,6 @@
 
 .blank { color: var(--muted-foreground) }
 .totals { margin-bottom: 0.5rem; color: var(--brass); font-weight: 600 }
-.cycle { color: var(--cream); font-size: 0.9rem }
 .settled { white-space: nowrap }
 
 /* The lines scroll under the heading and the totals. */

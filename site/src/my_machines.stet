@@ -3,14 +3,12 @@ import icons
 import extra/data_table
 import ./address { link }
 import ./checking { played_machines }
-import ./digits { show }
 import ./flow { Basin }
 import ./history { Line, Standing, totals_of }
+import ./long_tables { fits_one_page, one_page }
+import ./loops { Cycle }
 import ./opener { Opener }
 import ./score { Spent, Stars }
-
-// Of a longer list, only the lines in view are drawn.
-const one_page = data_table.Query { page_size: 150 }
 
 pub view MachinesButton() {
   var is_open = false
@@ -33,7 +31,7 @@ view Played(on.choose) {
     line => title(line),
     @columns,
     one_page,
-    is_paged: @played.lines.size <= one_page.page_size,
+    is_paged: fits_one_page(@played.lines.size),
   )
 
   if @played.lines.is_empty() {
@@ -82,7 +80,7 @@ view Cell(standing: Standing, field: Str) {
 
 view MainLoop(basin: Basin) {
   <span>
-    <span class="digits cycle">{basin.cycle.map(number => show(number)).join(" → ")}</span>
+    <Cycle cycle={basin.cycle}/>
     ", "<span class="muted settled">"where {basin.size.with_commas()} settle"</span>
   </span>
 }

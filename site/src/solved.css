@@ -44,7 +44,6 @@
   gap: 0.15rem;
 }
 
-.cycle { color: var(--cream); font-size: 0.9rem }
 .legend small { color: var(--muted-foreground) }
 
 .share {

@@ -6,7 +6,7 @@ import ./digits { Number, read, show }
 import ./flow { Flow, survey }
 import ./gears { Gears }
 import ./landing { land }
-import ./loops { Badge }
+import ./loops { Badge, Cycle }
 import ./map { FlowMap }
 import ./playback { Playback }
 import ./recipe { Recipe }
@@ -91,9 +91,7 @@ view Legend(flow: Flow, letters: [Int]) {
         <li class="loop-{letters[home]}">
           <Badge index={letters[home]}/>
           <div>
-            <span class="digits cycle">
-              {flow.cycles[home].map(number => show(number)).join(" → ")}
-            </span>
+            <Cycle cycle={flow.cycles[home]}/>
             <span class="share" style.width="{F64(size) / 100.0}%"></span>
             <small>
               {size.with_noun("number", "numbers")}
