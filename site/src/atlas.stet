@@ -14,23 +14,6 @@ pub const height = 800.0
 // The radius that a loop is drawn at.
 pub const core = 22.0
 
-// The room that a number's label takes at its usual size, and that a loop's middle does with the
-// dots on its edge.
-const label_width = 52.0
-const label_height = 24.0
-const middle_radius = core + 4.0
-
-// The least space between a dot and its label.
-const label_gap = 9.0
-
-// The usual size of a label's type, and the fewest pixels that it's drawn at.
-pub const label_type = 19.0
-const least_type_pixels = 11.5
-
-// In pixels, in a window 320 wide that has a scroll bar. On a narrower map a label shrinks with the
-// rest, or it could find no room.
-pub const narrowest_map = 279.0
-
 // `angle` and `distance` are measured from the middle of the number's disc. `catchment` counts the
 // number itself and all that pass through it on their way to the loop.
 pub data Site { point: Point, angle: F64, distance: F64, catchment: Int }
@@ -83,46 +66,6 @@ pub fn Atlas.letter_near(self, point: Point, reach: F64) -> Size? {
   home = try homes.min_by(home => @discs[home].center.distance_to(point))
   is_near = @discs[home].center.distance_to(point) <= reach
   if is_near and @flow.cycles[home].size > 1 { home } else { none }
-}
-
-// How many times its usual size a label has to be, to be read on a map that's this many pixels
-// wide.
-pub fn label_scale(map_pixels: F64) -> F64 {
-  max(1.0, least_type_pixels / label_type * width / max(map_pixels, narrowest_map))
-}
-
-// The center of a number's label, which is the nearest place round its dot that has room.
-pub fn Atlas.label_place(self, number: Number, scale: F64) -> Point {
-  dot = @sites[number].point
-  (half_width, half_height) = (scale * label_width / 2.0, scale * label_height / 2.0)
-  var gap = label_gap
-  while gap < width {
-    (across, down) = (gap + half_width, gap + half_height)
-
-    // A label that's over or under its dot can slide sideways, and one beside it up or down.
-    for slide in [0.0, -0.5, 0.5, -1.0, 1.0] {
-      x = (dot.x + slide * half_width).clamp(half_width, width - half_width)
-      y = (dot.y + slide * half_height).clamp(half_height, height - half_height)
-      for place in [
-        Point { x, y: dot.y - down }, Point { x, y: dot.y + down },
-        Point { x: dot.x + across, y }, Point { x: dot.x - across, y },
-      ] {
-        if @has_room_for_label(place, half_width, half_height) { return place }
-      }
-    }
-
-    gap += 1.0
-  }
-
-  panic("the loops' middles can't fill the map")
-}
-
-fn Atlas.has_room_for_label(self, place: Point, across: F64, down: F64) -> Bool {
-  is_in_frame = across <= place.x <= width - across and down <= place.y <= height - down
-  is_in_frame and @discs.all(disc => {
-    (place.x - disc.center.x).abs() >= middle_radius + across
-      or (place.y - disc.center.y).abs() >= middle_radius + down
-  })
 }
 
 // The outer edge of each band, from the loop's own. A crowded band gets more room.

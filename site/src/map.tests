@@ -71,27 +71,24 @@ test "the keyboard's sight shows a loop's numbers as it crosses the letter" {
   expect tab.count(css(".members")) == 0
 }
 
-test "no loop's middle covers the label of the number that's followed" {
-  set_time_limit(120s)
-  tab = open_map(each(desk, phone))
-  for number in ["0541", "4254", "1163", "0000"] {
-    tab.type("Follow a number", number)
-    expect tab.texts(css(".route text")) == [number]
-    label = tab.bounding_box(css(".route text"))
-    expect tab.bounding_boxes(css(".home")).all(middle => not middle.overlaps(label))
-  }
-}
-
 // The size of the label's type in pixels. A page test can't read that, but each of the four digits
 // is at most 0.61 of it wide, in any of the page's fonts.
-fn label_type(tab: BrowserTab) -> F64 { tab.bounding_box(css(".route text")).width / 4.0 / 0.61 }
+fn label_font_pixels(tab: BrowserTab) -> F64 {
+  tab.bounding_box(css(".route text")).width / 4.0 / 0.61
+}
 
 fn expect_readable_label(tab: BrowserTab, number: Str) {
   tab.type("Follow a number", number)
-  expect tab.texts(css(".route text")) == [number] and label_type(tab) >= 11.0
+  expect tab.texts(css(".route text")) == [number] and label_font_pixels(tab) >= 11.0
   label = tab.bounding_box(css(".route text"))
   expect is_within(label, tab.bounding_box(css(".layers")))
   expect tab.bounding_boxes(css(".home")).all(middle => not middle.overlaps(label))
+}
+
+test "a label can be read beside a loop's middle, on a desk and on a phone" {
+  set_time_limit(120s)
+  tab = open_map(each(desk, phone))
+  for number in ["0541", "4254", "1163", "0000"] { expect_readable_label(tab, number) }
 }
 
 test "a followed number's label can be read on a phone, without zooming" {
@@ -130,10 +127,10 @@ test "a label keeps its size as a phone is turned, and grows once the map is zoo
   tab = open_map(phone)
   for (across, down) in [(568, 320), (320, 568)] {
     tab.resize(across, down)
-    expect 11.0 <= label_type(tab) <= 12.0
+    expect 11.0 <= label_font_pixels(tab) <= 12.0
   }
 
   for _ in 0..2 { tab.click("Zoom in") }
   wait(1s)
-  expect 21.5 <= label_type(tab) <= 22.5
+  expect 21.5 <= label_font_pixels(tab) <= 22.5
 }

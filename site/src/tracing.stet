@@ -1,8 +1,9 @@
 // Following one number home, on the map and in words.
 import icons { Icon }
-import ./atlas { Atlas, label_scale, label_type }
+import ./atlas { Atlas }
 import ./digits { Number, read, show }
 import ./flow { Flow }
+import ./label { label_place, label_scale, usual_font_size }
 import ./loops { letter }
 import ./strokes { curve_from }
 
@@ -11,7 +12,7 @@ pub view Route(atlas: Atlas, number: Number, map_pixels: F64) {
   live stops = atlas.flow.way_home(number)
   live start = atlas.sites[number].point
   live scale = label_scale(map_pixels)
-  live label = atlas.label_place(number, @scale)
+  live label = label_place(atlas, number, @scale)
   live line = @stops[..@stops.size - 1].map(stop => curve_from(atlas, stop).svg()).join("")
 
   <g class="route">
@@ -21,7 +22,7 @@ pub view Route(atlas: Atlas, number: Number, map_pixels: F64) {
       <circle cx={atlas.sites[stop].point.x} cy={atlas.sites[stop].point.y} r="2.6"/>
     }
     <circle class="start" cx={@start.x} cy={@start.y} r="7"/>
-    <text x={@label.x} y={@label.y} font-size={label_type * @scale}>{show(number)}</text>
+    <text x={@label.x} y={@label.y} font-size={usual_font_size * @scale}>{show(number)}</text>
   </g>
 }
 
