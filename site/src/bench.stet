@@ -2,11 +2,11 @@
 import icons { Icon }
 import extra/sortable { Sortable }
 import ./address
-import ./clue { known_turn }
 import ./digits { Number, read, show }
 import ./fate { fate_of }
 import ./guessing { ClueCount, Guessing }
 import ./known { KnownTurns, TurnCount }
+import ./known_turns { known_turn }
 import ./landing { Landing, land }
 import ./looking { LookOffer, Looks }
 import ./loops { letter }

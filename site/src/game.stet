@@ -1,8 +1,9 @@
 // One player's attempt at one machine: what they've asked, what it cost, and how it ended.
 import json { Json }
-import ./clue { Clue, count_right, is_in_notebook, is_true_of, known_turns, shows_first_turn }
+import ./clue { Clue, is_in_notebook, is_true_of, shows_first_turn }
 import ./digits { Number }
 import ./fate { fate_of }
+import ./known_turns { count_right, known_turns }
 import ./look { Look, Spot }
 import ./machine { Machine }
 import ./miss { Miss, examine, is_true_report }

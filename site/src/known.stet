@@ -1,8 +1,8 @@
 // Every turn of the machine that the player knows, beside what their own recipe does.
 import icons { Icon }
 import extra/data_table
-import ./clue { KnownTurn, count_right }
 import ./digits { Number, show }
+import ./known_turns { KnownTurn, count_right }
 import ./long_tables { fits_one_page, one_page }
 import ./recipe { turn }
 import ./session

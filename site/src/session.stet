@@ -1,9 +1,10 @@
 // The machine that's on the page, and the player's game with it, which is saved at each move.
 import ./address
-import ./clue { Clue, known_turns, loops_found }
+import ./clue { Clue, loops_found }
 import ./digits { Number }
 import ./game { Game }
 import ./history { Entry, Verdict }
+import ./known_turns { known_turns }
 import ./look { Spot }
 import ./machine { invent }
 import ./saves
