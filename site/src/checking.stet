@@ -1,6 +1,6 @@
 // Checking the saved games in workers while My machines is open, and the lines that come of it.
 import worker
-import ./history { Entry, Verdict, Verdicts, entries_in, lines_of }
+import ./history { SavedGame, Verdict, Verdicts, lines_of, played_games }
 import ./saves
 import ./session
 
@@ -11,32 +11,32 @@ const batch_size = 4
 
 // The lines of My machines. This lasts only while the list is open, so it adds nothing to a move.
 pub helper played_machines() {
-  live entries = entries_in(saves.all_games())
-  pub live lines = lines_of(@entries, @verdicts)
+  live played = played_games(saves.all_games())
+  pub live lines = lines_of(@played, @verdicts)
 
   // Each game's machine has to be invented again, which for a long history would freeze the page.
   // So workers do that, and stop when the list closes.
   task check_games {
-    restart on @entries
+    restart on @played
 
-    _ = await all_of(unchecked(@entries).chunks(batch_size).list(), batch => {
+    _ = await all_of(unchecked(@played).chunks(batch_size).list(), batch => {
       if await worker.run(() => session.judge_all(batch)) is some(judged) { keep(judged) }
     })
 
     // Any are left only if no worker could be loaded. The page takes input between them.
-    for entry in unchecked(@entries) {
+    for saved in unchecked(@played) {
       await sleep(1ms)
-      keep(session.judge_all([entry]))
+      keep(session.judge_all([saved]))
     }
   }
 }
 
-fn unchecked(entries: [Entry]) -> List<Entry> {
-  entries.filter(entry => entry.verdict_in(@verdicts) is none)
+fn unchecked(played: [SavedGame]) -> List<SavedGame> {
+  played.filter(saved => saved.verdict_in(@verdicts) is none)
 }
 
 fn keep(judged: [Verdict]) {
   for verdict in judged {
-    @verdicts[(verdict.entry.level, verdict.entry.serial)] = verdict
+    @verdicts[(verdict.saved.level, verdict.saved.serial)] = verdict
   }
 }

@@ -12,7 +12,7 @@ pub Damage is Json
 // If `is_shared`, another page on the site may have saved the text. Then only what names a machine
 // is taken for a game.
 pub fn damage_in(text: Str, is_shared: Bool) -> Damage? {
-  entries = json.try_decode<Map<Text, json.RawJson>>(text) else {
+  members = json.try_decode<Map<Text, json.RawJson>>(text) else {
     if is_shared and not Level.all.any(level => text.contains("\"{name_prefix(level)}")) {
       return none
     }
@@ -21,11 +21,11 @@ pub fn damage_in(text: Str, is_shared: Bool) -> Damage? {
   }
 
   var count = 0, checksum: u32 = 0
-  for name, entry in entries {
+  for name, raw in members {
     is_game = not is_shared or Level.all.any(level => name.starts_with(name_prefix(level)))
-    if is_game and read_progress(entry.text()) is none {
+    if is_game and read_progress(raw.text()) is none {
       count += 1
-      checksum = crc32(checksum, "{name}:{entry.text()}")
+      checksum = crc32(checksum, "{name}:{raw.text()}")
     }
   }
 

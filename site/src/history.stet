@@ -6,53 +6,53 @@ import ./game { Game, agree }
 import ./machine { Level, Machine, Serial }
 
 // A game as it was saved, so it has yet to be checked against its machine.
-pub data Entry { level: Level, serial: Serial, game: Game }
+pub data SavedGame { level: Level, serial: Serial, game: Game }
 
-spec fn is_listed(games: Map<Text, Game>, entry: Entry) -> Bool {
-  (entry.level != :warm_up or entry.serial == 1)
-    and games.get(saved_name(entry.level, entry.serial)) == entry.game
-    and entry.game.is_played()
+spec fn is_listed(games: Map<Text, Game>, saved: SavedGame) -> Bool {
+  (saved.level != :warm_up or saved.serial == 1)
+    and games.get(saved_name(saved.level, saved.serial)) == saved.game
+    and saved.game.is_played()
 }
 
 // By level, and then by number.
-spec fn rank(entry: Entry) -> Int { 10_000 * Int(entry.level) + entry.serial }
+spec fn rank(saved: SavedGame) -> Int { 10_000 * Int(saved.level) + saved.serial }
 
 // Each machine is looked up as its own page does it, so a name that no page would read is left out.
-pub fn entries_in(games: Map<Text, Game>) -> List<Entry> {
-  claim every entry: Entry { result.has(entry) == is_listed(games, entry) }
+pub fn played_games(games: Map<Text, Game>) -> List<SavedGame> {
+  claim every saved: SavedGame { result.has(saved) == is_listed(games, saved) }
   claim every i in 1..result.size { rank(result[i - 1]) < rank(result[i]) }
 
-  var entries = List<Entry>()
+  var played = List<SavedGame>()
   for done, level in Level.all {
-    invariant every entry: Entry {
-      entries.has(entry) == (is_listed(games, entry) and Int(entry.level) < done)
+    invariant every saved: SavedGame {
+      played.has(saved) == (is_listed(games, saved) and Int(saved.level) < done)
     }
 
     for serial in 1..=last_serial(level) {
-      invariant every entry: Entry {
-        entries.has(entry) == (is_listed(games, entry) and rank(entry) < 10_000 * done + serial)
+      invariant every saved: SavedGame {
+        played.has(saved) == (is_listed(games, saved) and rank(saved) < 10_000 * done + serial)
       }
 
       if games.get(saved_name(level, serial)) is some(game) and game.is_played() {
-        entries.push(Entry { level, serial, game })
+        played.push(SavedGame { level, serial, game })
       }
     }
   }
 
-  entries
+  played
 }
 
 // `stars` is none until the machine is solved, and `main_loop` while its secret is sealed.
 pub data Standing { spent: Int, stars: Int?, main_loop: Basin? }
 pub Standing is fields.Fields
 
-// An entry that's been checked. It has no standing if that left nothing played.
-pub type Verdict { pub readonly entry: Entry, pub readonly standing: Standing? }
+// A saved game that's been checked. It has no standing if that left nothing played.
+pub type Verdict { pub readonly saved: SavedGame, pub readonly standing: Standing? }
 
-pub fn Entry.judge(self, machine: Machine) -> Verdict {
+pub fn SavedGame.judge(self, machine: Machine) -> Verdict {
   // This is the game that the machine's own page shows.
   spec shown = @game.checked(machine)
-  claim result.entry == self and (result.standing is not none) == shown.is_played()
+  claim result.saved == self and (result.standing is not none) == shown.is_played()
   claim if result.standing is some(standing) {
     standing.spent == shown.spent()
       and (standing.stars is not none) == shown.is_solved()
@@ -66,36 +66,36 @@ pub fn Entry.judge(self, machine: Machine) -> Verdict {
   }
 
   game = @game.checked(machine)
-  if not game.is_played() { return Verdict { entry: self, standing: none } }
+  if not game.is_played() { return Verdict { saved: self, standing: none } }
   standing = Standing {
     spent: game.spent(),
     stars: if game.is_solved() { game.stars(@level.par) } else { none },
     main_loop: game.revealed(machine).map(secret => main_basin(secret)),
   }
 
-  Verdict { entry: self, standing }
+  Verdict { saved: self, standing }
 }
 
 // The latest verdict on each machine. Inventing a machine is slow, so these are kept.
 pub type Verdicts = Map<(Level, Int), Verdict>
 
 // A verdict counts only while its game is still the one that's saved.
-pub fn Entry.verdict_in(self, verdicts: Verdicts) -> read Verdict? {
+pub fn SavedGame.verdict_in(self, verdicts: Verdicts) -> read Verdict? {
   verdict = try verdicts.get((@level, @serial))
-  if verdict.entry == self { verdict } else { none }
+  if verdict.saved == self { verdict } else { none }
 }
 
 // `standing` is none while the game is being checked.
 pub data Line { level: Level, serial: Serial, standing: Standing? }
 pub Line is fields.Fields
 
-pub fn lines_of(entries: [Entry], verdicts: Verdicts) -> List<Line> {
-  entries.filter_map(entry => entry.line(verdicts))
+pub fn lines_of(played: [SavedGame], verdicts: Verdicts) -> List<Line> {
+  played.filter_map(saved => saved.line(verdicts))
 }
 
-fn Entry.line(self, verdicts: Verdicts) -> Line? {
+fn SavedGame.line(self, verdicts: Verdicts) -> Line? {
   claim if result is some(line) { line.level == @level and line.serial == @serial }
-  claim if verdicts.get((@level, @serial)) is some(verdict) and verdict.entry == self {
+  claim if verdicts.get((@level, @serial)) is some(verdict) and verdict.saved == self {
     (result is none) == (verdict.standing is none)
       and (if result is some(line) { line.standing == verdict.standing })
   } else {

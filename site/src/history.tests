@@ -4,13 +4,15 @@ import ./machine { invent }
 fn read_game(text: Str) -> Game { json.try_decode<Game>(text) else panic("that isn't a game") }
 
 // The secret is Subtract reverse, Rotate, and par is 15.
-fn gentle_one(text: Str) -> Entry { Entry { level: :gentle, serial: 1, game: read_game(text) } }
+fn gentle_one(text: Str) -> SavedGame {
+  SavedGame { level: :gentle, serial: 1, game: read_game(text) }
+}
 
 fn standing_of(text: Str) -> Standing? { gentle_one(text).judge(invent(:gentle, 1)).standing }
 
 fn listed(names: [Str]) -> List<Text> {
   games = Map.of(names, name => ("{name}", read_game(`{"fed":[1]}`)))
-  entries_in(games).map(entry => "{entry.level.title} {entry.serial}")
+  played_games(games).map(saved => "{saved.level.title} {saved.serial}")
 }
 
 test "machines go by level, and then by rising number" {
@@ -39,7 +41,7 @@ test "a game that no machine's page would read isn't listed" {
 }
 
 test "a coin, a guess or giving up counts as playing, and a false win doesn't" {
-  expect entries_in(Map.of([Game()], game => ("gentle-1", game))) == []
+  expect played_games(Map.of([Game()], game => ("gentle-1", game))) == []
   expect standing_of(`{"answer":["rotate"]}`) is none
   expect standing_of(`{"misses":[["take_reverse","rotate"]]}`) is none
   expect standing_of(`{"looked":[{"number":5,"place":1}]}`) is none

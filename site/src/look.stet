@@ -13,9 +13,9 @@ pub Spot is Json
 pub data Look { number: Number, place: Size, value: Number }
 
 // How a recipe compares with a look. None of these is a mistake, since another route can win.
-pub type Route = same | different(Number) | too_short
+pub type Likeness = same | different(Number) | too_short
 
-pub fn Look.compare(self, recipe: [Step]) -> Route {
+pub fn Look.compare(self, recipe: [Step]) -> Likeness {
   claim (result == :too_short) == (recipe.size < @place)
   claim if result == :same { turned(recipe[..@place], @number) == @value }
   claim if result is :different(value) {

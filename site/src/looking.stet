@@ -56,10 +56,10 @@ pub view Looks(on.pick: Number) {
 }
 
 view Mark(look: Look) {
-  live route = look.compare(session.draft)
+  live likeness = look.compare(session.draft)
 
-  <span class="mark" class.good={@route == :same} class.muted={@route != :same}>
-    match @route {
+  <span class="mark" class.good={@likeness == :same} class.muted={@likeness != :same}>
+    match @likeness {
       :same => { <Icon name={icons.equal}/>"Yours has the same value" }
       :different(value) => {
         <Icon name={icons.split}/>"A different route: yours has {show(value)}"

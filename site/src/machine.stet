@@ -22,8 +22,8 @@ pub const highest_serial = 9999
 pub type Serial = Int where 1 <= it <= highest_serial
 
 // These keep a machine's loops few enough to tell apart, and its map possible to read.
-pub const most_loops = 8
-pub const longest_loop = 9
+const most_loops = 8
+const longest_loop = 9
 const fewest_turns = 3
 const most_turns = 40
 
@@ -141,13 +141,13 @@ fn is_good_puzzle(secret: [Step]) -> Bool {
   claim result == makes_good_puzzle(secret)
 
   not collapses(secret)
-    and passes_quick_look(secret)
+    and samples_settle_well(secret)
     and needs_every_step(secret)
     and has_good_shape(survey(secret))
 }
 
 // A survey is slow, and a few numbers are enough to rule out most recipes.
-fn passes_quick_look(secret: [Step]) -> Bool {
+fn samples_settle_well(secret: [Step]) -> Bool {
   [1, 592, 1234, 3907, 4848, 6015, 7321, 9876].all(number => {
     fate = fate_of(secret, number)
     fate.cycle.size <= longest_loop and fate.turns <= most_turns

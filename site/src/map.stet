@@ -8,7 +8,7 @@ import ./geometry { Point }
 import ./loops { letter, with_arrows }
 import ./playback { Tide }
 import ./strokes { bands, river_widths }
-import ./tracing { Route }
+import ./tracing { WayHome }
 
 const unfolding_ms = 2200
 
@@ -103,7 +103,7 @@ pub view FlowMap(
       <svg class="overlay" viewBox="0 0 {width} {height}" aria-hidden="true">
         if time > 0.0 { <Tide atlas={atlas} letters={letters} time={time}/> }
         if traced is some(number) {
-          <Route atlas={atlas} number={number} map_pixels={@pixels * @zoom.scale}/>
+          <WayHome atlas={atlas} number={number} map_pixels={@pixels * @zoom.scale}/>
         }
         for home in 0..atlas.discs.size {
           <Home atlas={atlas} home={home} index={letters[home]}/>

@@ -9,14 +9,11 @@ import ./loops { Badge }
 import ./session
 
 // A line of the table, with a field for each column that it can be sorted by.
-data Entry { number: Number, turns: Int, home: Size }
-Entry is fields.Fields
+data Row { number: Number, turns: Int, home: Size }
+Row is fields.Fields
 
-live entries = session.clues.reversed().map(clue => Entry {
-  number: clue.number,
-  turns: clue.fate.turns,
-  home: session.loop_index(clue),
-})
+live rows = session.clues.reversed()
+  .map(clue => Row { number: clue.number, turns: clue.fate.turns, home: session.loop_index(clue) })
 
 // `on.pick` is given a number that the player wants to try their own recipe on.
 pub view Notebook(on.pick: Number) {
@@ -27,7 +24,7 @@ pub view Notebook(on.pick: Number) {
     data_table.column("first_turn", "First turn", has_data: false),
     data_table.column("fit", "Your recipe", has_data: false),
   ]
-  live table = data_table.table(@entries, entry => show(entry.number), @columns)
+  live table = data_table.table(@rows, row => show(row.number), @columns)
 
   <section class="panel notebook">
     <header>
@@ -44,8 +41,8 @@ pub view Notebook(on.pick: Number) {
     } else {
       <FoundLoops on.pick={on.pick(value)}/>
       <data_table.Table table={@table} label="Numbers fed" cards={false} class="entries">
-        view cell(entry, field) {
-          if session.clues.first_where(clue => clue.number == entry.number) is some(clue) {
+        view cell(row, field) {
+          if session.clues.first_where(clue => clue.number == row.number) is some(clue) {
             <Cell clue={clue} field={field} on.pick={on.pick(value)}/>
           }
         }

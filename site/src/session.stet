@@ -3,7 +3,7 @@ import ./address
 import ./clue { Clue, loops_found }
 import ./digits { Number }
 import ./game { Game }
-import ./history { Entry, Verdict }
+import ./history { SavedGame, Verdict }
 import ./known_turns { known_turns }
 import ./look { Spot }
 import ./machine { invent }
@@ -76,6 +76,6 @@ pub fn toggle(step: Step) {
 
 // Checks saved games against their machines, for My machines. package.stet keeps this from the
 // views, which could otherwise ask about a made-up game.
-pub fn judge_all(entries: [Entry]) -> List<Verdict> {
-  entries.map(entry => entry.judge(invent(entry.level, entry.serial)))
+pub fn judge_all(played: [SavedGame]) -> List<Verdict> {
+  played.map(saved => saved.judge(invent(saved.level, saved.serial)))
 }

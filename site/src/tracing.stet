@@ -8,7 +8,7 @@ import ./loops { letter }
 import ./strokes { curve_from }
 
 // The number's way home, drawn over a map that's `map_pixels` wide.
-pub view Route(atlas: Atlas, number: Number, map_pixels: F64) {
+pub view WayHome(atlas: Atlas, number: Number, map_pixels: F64) {
   live stops = atlas.flow.way_home(number)
   live start = atlas.sites[number].point
   live scale = label_scale(map_pixels)
