@@ -1,5 +1,5 @@
 // Invents every numbered machine, to show that each search ends and that no link has changed.
-// It takes about four minutes: stet run --release slow/every_machine.stet
+// It takes about three minutes: stet run --release slow/every_machine.stet
 import /site/src/machine { Level, invent }
 import /site/src/replaced { was_replaced }
 

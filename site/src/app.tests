@@ -149,3 +149,33 @@ test "each field takes a pasted number or refuses it, and never takes another" {
   paste_over(tab, "Follow a number", text)
   expect tab.texts(css(".way li")).first() == meant.map(number => show(number))
 }
+
+test "README.md's first game goes just as it's shown" {
+  tab = open_tab("/")
+  tab.click("Gentle")
+  expect tab.is_visible("No. 1") and tab.is_visible("The secret recipe has 2 steps")
+  feed(tab, "1234")
+  expect tab.texts(css(".verdict")) == ["1234 reaches loop A in 3 turns"]
+  expect tab.texts(css(".found .member"))
+    == ["0919", "7291", "3645", "1828", "5473", "7281", "4545"]
+
+  expect tab.count(css(".known-turn")) == 7
+  tab.click("7291 → 3645")
+  expect tab.value("Try it on") == "7291" and tab.texts(css(".tile")).has("Halve 3645")
+  tab.click("Halve")
+  expect tab.texts(css(".turn-count")) == ["1 of 7 known turns right"]
+  tab.click("Clear")
+
+  expect tab.texts(css(".tile")).has("Subtract reverse 5364")
+  tab.click("Subtract reverse")
+  expect tab.texts(css(".tile")).has("Rotate 3645")
+  tab.click("Rotate")
+  expect tab.texts(css(".counts p")) == ["7 of 7 known turns right", "Fits 1 of 1 clue"]
+
+  tab.click("Guess this recipe")
+  expect tab.is_visible("You worked it out")
+  expect tab.texts(css(".spent")) == ["1 spent"] and tab.count(css(".earned")) == 3
+  expect tab.texts(css(".way li")) == ["1234", "9136", "8172", "4545"]
+  expect tab.texts(css(".legend .letter")) == ["A", "B", "C", "D", "E", "F"]
+  expect tab.texts(css(".legend small"))[0] == "1,719 numbers"
+}
